@@ -1,0 +1,86 @@
+// Where the lily pads lie, and where a jump from one of them lands.
+
+// x counts columns from the left, and y counts rows from the top.
+pub data Cell { x: Int, y: Int }
+
+// A pad is known by its position in its pond's list of cells.
+pub type Pad = Size
+
+pub table Heading | dx: Int | dy: Int {
+  up              | 0       | -1
+  right           | 1       | 0
+  down            | 0       | 1
+  left            | -1      | 0
+}
+
+// Returns none unless the cells are different, and share a row or a column.
+pub fn Cell.heading_to(self, other: Cell) -> Heading? {
+  if @x == other.x and other.y < @y { return :up }
+  if @x == other.x and other.y > @y { return :down }
+  if @y == other.y and other.x < @x { return :left }
+  if @y == other.y and other.x > @x { return :right }
+  none
+}
+
+pub type Pond {
+  pub readonly cells: List<Cell>,
+  // The nearest pad in each heading while all are afloat, so that a jump needn't look at water.
+  neighbors: List<[Pad?; 4]>,
+}
+
+pub fn Pond.new(take cells: List<Cell>) -> Pond {
+  require every i in 0..cells.size {
+    every j in 0..i { cells[i] != cells[j] }
+  }
+
+  var neighbors = List<[Pad?; 4]>()
+  for cell in cells {
+    neighbors.push([
+      nearest(cells, cell, :up),
+      nearest(cells, cell, :right),
+      nearest(cells, cell, :down),
+      nearest(cells, cell, :left),
+    ])
+  }
+
+  Pond { cells, neighbors }
+}
+
+fn nearest(cells: [Cell], from: Cell, heading: Heading) -> Pad? {
+  var best: Pad? = none
+  for pad, cell in cells {
+    if from.heading_to(cell) != heading { continue }
+    if best is some(rival) and cell.heading_to(cells[rival]) != heading { continue }
+    best = pad
+  }
+
+  best
+}
+
+pub fn Pond.pad_count(self) -> Size { @cells.size }
+
+// The pond is as small as it can be while holding the top left corner and every pad.
+pub fn Pond.width(self) -> Int { @cells.map(cell => cell.x + 1).max() else 0 }
+pub fn Pond.height(self) -> Int { @cells.map(cell => cell.y + 1).max() else 0 }
+
+// Returns the first pad in that heading that's still afloat.
+pub fn Pond.landing(self, afloat: [Bool], from: Pad, heading: Heading) -> Pad? {
+  var pad = try @neighbors[from][Int(heading)]
+  while not afloat[pad] { pad = try @neighbors[pad][Int(heading)] }
+  pad
+}
+
+// Whether any pad lies between these two. If so, the frog can only jump once it has sunk.
+pub fn Pond.has_pad_between(self, from: Pad, to: Pad) -> Bool {
+  @cells[from].heading_to(@cells[to]) is some(heading) and @neighbors[from][Int(heading)] != to
+}
+
+// Counts the jumps that cross a sunken pad, when the frog visits the pads in this order.
+pub fn Pond.crossings(self, order: [Pad]) -> Int {
+  var count = 0
+  for step in 1..order.size {
+    if @has_pad_between(order[step - 1], order[step]) { count += 1 }
+  }
+
+  count
+}
