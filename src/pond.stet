@@ -13,6 +13,13 @@ pub table Heading | dx: Int | dy: Int {
   left            | -1      | 0
 }
 
+pub table Heading.opposite(self) -> Heading {
+  :up    => :down
+  :right => :left
+  :down  => :up
+  :left  => :right
+}
+
 // Returns none unless the cells are different, and share a row or a column.
 pub fn Cell.heading_to(self, other: Cell) -> Heading? {
   if @x == other.x and other.y < @y { return :up }

@@ -1,0 +1,59 @@
+// A slow and obvious version of the rules, written from the spec's words, to test the program by.
+// The frog walks a cell at a time, and calls none of the program's functions.
+import ./pond { Cell }
+import ./puzzle { Puzzle }
+
+// Returns every order that solves the puzzle, sorted.
+pub fn all_orders(puzzle: Puzzle) -> List<List<Size>> {
+  var orders = List<List<Size>>()
+  walk(puzzle, [puzzle.start], (0, 0), edit orders)
+  orders.sorted()
+}
+
+fn walk(puzzle: Puzzle, visited: [Size], last_move: (Int, Int), edit orders: List<List<Size>>) {
+  cells = puzzle.pond.cells
+  if puzzle.clues.any(clue => clue.step < visited.size and visited[clue.step] != clue.pad) {
+    return
+  }
+
+  if visited.size == cells.size { return orders.push(copy visited) }
+
+  reach = cells.map(cell => max(cell.x, cell.y)).max() else 0
+  here = cells[visited[visited.size - 1]]
+  for (dx, dy) in [(1, 0), (-1, 0), (0, 1), (0, -1)] {
+    if (-dx, -dy) == last_move { continue }
+    for distance in 1..=reach {
+      pad = cells.find(Cell { x: here.x + distance * dx, y: here.y + distance * dy }) else continue
+      if visited.has(pad) { continue }
+      walk(puzzle, copy visited + [pad], (dx, dy), edit orders)
+      break
+    }
+  }
+}
+
+// Counts the jumps that pass over a pad that was visited earlier.
+pub fn crossings(cells: [Cell], order: [Size]) -> Int {
+  var count = 0
+  for step in 1..order.size {
+    from = cells[order[step - 1]]
+    to = cells[order[step]]
+    is_crossing = order[..step - 1].any(pad => {
+      min(from.x, to.x) <= cells[pad].x <= max(from.x, to.x)
+        and min(from.y, to.y) <= cells[pad].y <= max(from.y, to.y)
+    })
+
+    if is_crossing { count += 1 }
+  }
+
+  count
+}
+
+// Returns the cells of a 4 by 4 grid whose bits are set.
+pub fn cells_of(bits: u16) -> List<Cell> {
+  var cells = List<Cell>()
+  for index in 0..16 {
+    if (bits >> index) & 1 == 1 { cells.push(Cell { x: index % 4, y: index / 4 }) }
+  }
+
+  cells
+}

@@ -1,0 +1,17 @@
+// What the reader is given.
+import ./pond { Pad, Pond }
+
+// A revealed number. Steps count from 0, so the reader sees step + 1.
+pub data Clue { step: Size, pad: Pad }
+
+pub data Puzzle { pond: Pond, start: Pad, clues: List<Clue> = [] }
+  where start < pond.cells.size,
+    every clue in clues { clue.step < pond.cells.size and clue.pad < pond.cells.size }
+
+// Returns the number that the reader sees on each pad, if any.
+pub fn Puzzle.numbers(self) -> List<Int?> {
+  var numbers = List<Int?>.filled(@pond.pad_count(), none)
+  numbers[@start] = 1
+  for clue in @clues { numbers[clue.pad] = clue.step + 1 }
+  numbers
+}
