@@ -29,6 +29,13 @@ pub fn Cell.heading_to(self, other: Cell) -> Heading? {
   none
 }
 
+// Slides the cells until they touch row 0 and column 0.
+pub fn moved_to_corner(cells: [Cell]) -> List<Cell> {
+  left = cells.map(cell => cell.x).min() else return []
+  top = cells.map(cell => cell.y).min() else return []
+  cells.map(cell => Cell { x: cell.x - left, y: cell.y - top })
+}
+
 pub type Pond {
   pub readonly cells: List<Cell>,
   // The nearest pad in each heading while all are afloat, so that a jump needn't look at water.

@@ -1,0 +1,38 @@
+import ./model
+
+test "a puzzle is read without the water around it" {
+  puzzle = parse_puzzle("\n. . .\r\n.  o 3\n. . . 1\n")
+  expect puzzle.pond.cells == [Cell { x: 0, y: 0 }, Cell { x: 1, y: 0 }, Cell { x: 2, y: 1 }]
+  expect puzzle.start == 2 and puzzle.clues == [Clue { step: 2, pad: 1 }]
+  expect puzzle_text(puzzle) == "o 3 .\n. . 1\n"
+}
+
+test "columns line up when numbers have two digits" {
+  puzzle = parse_puzzle("1 o o o o\no o o o o")
+  expect order_text(puzzle.pond, [0, 1, 2, 3, 4, 9, 8, 7, 6, 5])
+    == " 1  2  3  4  5\n10  9  8  7  6\n"
+}
+
+test "mistakes in a puzzle are named" {
+  expect parse_puzzle("1 o\noo") fails Mistake.unknown_word(2)
+  expect parse_puzzle("1 99999999999999999999") fails Mistake.unknown_word(1)
+  expect parse_puzzle("1 3") fails Mistake.number_out_of_range(3, 2)
+  expect parse_puzzle("1 0") fails Mistake.number_out_of_range(0, 2)
+  expect parse_puzzle("1 1") fails Mistake.repeated_number(1)
+  expect parse_puzzle("o 2") fails Mistake.no_start
+  expect parse_puzzle("") fails Mistake.no_start
+}
+
+test "a puzzle reads back as it was written" (bits: u16, start: u8, step: u8, pad: u8) {
+  cells = pond.moved_to_corner(model.cells_of(bits | 0x8000))
+  var puzzle = Puzzle { pond: Pond(cells), start: start % cells.size }
+  clue = Clue { step: step % cells.size, pad: pad % cells.size }
+  if clue.step != 0 and clue.pad != puzzle.start { puzzle.clues.push(clue) }
+  read_back = parse_puzzle(puzzle_text(puzzle))
+  expect read_back.pond.cells == cells
+  expect read_back.start == puzzle.start and read_back.clues == puzzle.clues
+}
+
+test "no text makes the reader panic" (text: Text) {
+  _ = parse_puzzle(text) catch Mistake(_) { return }
+}

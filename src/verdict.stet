@@ -1,0 +1,29 @@
+// Decides whether a puzzle has exactly one order.
+import ./pond { Pad }
+import ./puzzle { Puzzle }
+import ./search { Limits }
+
+// A puzzle, and the only order that solves it. Only `judge` can make one, and all that the program
+// offers as a puzzle is one of these.
+pub type Solved { pub readonly puzzle: Puzzle, pub readonly order: List<Pad> }
+
+pub type Verdict = one(Solved) | several(List<Pad>, List<Pad>) | impossible | undecided
+
+// Work is counted in jumps tried and not in seconds, so that a seed gives the same puzzle on any
+// machine.
+pub type Budget { per_search: Int, pub readonly spent: Int = 0 }
+
+pub fn Budget.new(per_search: Int) -> Budget { Budget { per_search } }
+
+pub fn judge(take puzzle: Puzzle, edit budget: Budget) -> Verdict {
+  findings = search.find_orders(puzzle, Limits { orders: 2, jumps: budget.per_search })
+  budget.spent += findings.jumps_tried
+  match findings.orders {
+    [first, second, ..] => :several(first, second)
+    [order] if findings.is_complete => :one(Solved { puzzle, order })
+    [] if findings.is_complete => :impossible
+    else => :undecided
+  }
+}
+
+pub fn Solved.crossings(self) -> Int { @puzzle.pond.crossings(@order) }

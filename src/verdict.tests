@@ -1,0 +1,29 @@
+import ./model
+import ./pond { Pond }
+import ./puzzle { Clue }
+
+fn verdict_on(puzzle: Puzzle, jumps: Int) -> Verdict {
+  var budget = Budget(jumps)
+  judge(puzzle, edit budget)
+}
+
+test "a square can be gone round either way, until a number is revealed" {
+  pond = Pond(model.cells_of(0x33))
+  expect verdict_on(Puzzle { pond, start: 0 }, 100) is :several(_, _)
+  clues: List<Clue> = [Clue { step: 1, pad: 2 }]
+  expect verdict_on(Puzzle { pond, start: 0, clues }, 100) is :one(solved)
+    and solved.order == [0, 2, 3, 1]
+}
+
+test "a search that's cut short is undecided, and never wrong" (bits: u16, start: u8, jumps: u8) {
+  pond = Pond(model.cells_of(bits | 1))
+  puzzle = Puzzle { pond, start: start % pond.pad_count() }
+  orders = model.all_orders(puzzle)
+  var budget = Budget(jumps)
+  match judge(puzzle, edit budget) {
+    :one(solved) => expect orders == [solved.order]
+    :several(first, second) => expect first != second and orders.has(first) and orders.has(second)
+    :impossible => expect orders.is_empty()
+    :undecided => expect budget.spent == jumps
+  }
+}
