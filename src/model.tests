@@ -57,3 +57,11 @@ pub fn cells_of(bits: u16) -> List<Cell> {
 
   cells
 }
+
+// Whether this is the only order, and another would work if any one number were hidden.
+pub fn is_tight(puzzle: Puzzle, order: [Size]) -> Bool {
+  orders = all_orders(puzzle)
+  orders.size == 1 and orders[0] == order and puzzle.clues.all(hidden => {
+    all_orders(Puzzle { ..puzzle, clues: puzzle.clues.filter(clue => clue != hidden) }).size > 1
+  })
+}

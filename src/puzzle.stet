@@ -15,3 +15,17 @@ pub fn Puzzle.numbers(self) -> List<Int?> {
   for clue in @clues { numbers[clue.pad] = clue.step + 1 }
   numbers
 }
+
+pub fn Puzzle.without_clue(self, index: Size) -> Puzzle {
+  require index < @clues.size
+
+  var clues = @clues
+  _ = clues.remove(index)
+  Puzzle { ..self, clues }
+}
+
+// Returns the puzzle that reveals the whole of this order.
+pub fn fully_revealed(pond: Pond, order: [Pad]) -> Puzzle {
+  clues = List.filled_by(order.size - 1, index => Clue { step: index + 1, pad: order[index + 1] })
+  Puzzle { pond, start: order[0], clues }
+}

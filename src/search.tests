@@ -52,3 +52,9 @@ test "any clues leave the model's orders, even ones that clash" (
   clues = picks.first_items(3).map(((step, pad)) => Clue { step: step % count, pad: pad % count })
   expect_same_as_model(Puzzle { pond, start: start % count, clues }, seed)
 }
+
+test "two dead ends are seen without trying a jump" {
+  // The pads at the top right and the bottom left each stick out of a block of nine.
+  findings = find_orders(Puzzle { pond: Pond(model.cells_of(0x177f)), start: 0 }, no_limits)
+  expect findings == Findings { orders: [], is_complete: true, jumps_tried: 0 }
+}

@@ -1,0 +1,29 @@
+import ./model
+import ./pond { Pond }
+import ./puzzle { Puzzle }
+
+fn revealed(pond: Pond, order: [Size]) -> Solved {
+  var budget = Budget(1000)
+  :one(solved) = verdict.judge(puzzle.fully_revealed(pond, order), edit budget) else {
+    panic("a puzzle that shows its whole order has no other")
+  }
+
+  solved
+}
+
+test "trimming keeps the order, and only the numbers that it needs" (bits: u16, pick: u16) {
+  pond = Pond(model.cells_of(bits | 0x33))
+  orders = model.all_orders(Puzzle { pond, start: 0 })
+  if orders.is_empty() { return }
+
+  order = orders[pick % orders.size]
+  var budget = Budget(1_000_000)
+  trimmed = trim(revealed(pond, order), edit budget)
+  expect trimmed.doubtful_clues == 0 and model.is_tight(trimmed.solved.puzzle, order)
+}
+
+test "a number stays, and is counted as doubtful, if the search gives up" {
+  var budget = Budget(1)
+  trimmed = trim(revealed(Pond(model.cells_of(0x33)), [0, 1, 3, 2]), edit budget)
+  expect trimmed.solved.puzzle.clues.size == 3 and trimmed.doubtful_clues == 3
+}
