@@ -1,0 +1,33 @@
+import ./model
+
+fn built(plan: Plan, seed: i128) -> Puzzle? {
+  var rng = random.new(seed), budget = Budget(10_000)
+  build(plan, edit rng, edit budget)
+}
+
+test "a built route has one order, which is the reverse of how it was placed" (
+  level: Level,
+  pads: u8,
+  width: u8,
+  height: u8,
+  seed: u64,
+) {
+  plan = Plan { level, pads: 1 + pads % 16, width: 1 + width % 7, height: 1 + height % 7 }
+  puzzle = built(plan, seed) else return
+  expect puzzle.pond.width() <= plan.width and puzzle.pond.height() <= plan.height
+  expect model.all_orders(puzzle) == [List<Size>.filled_by(plan.pads, step => plan.pads - 1 - step)]
+}
+
+test "a roomy pond gets a route" {
+  expect built(Plan { level: each(Level.all), pads: 16, width: 7, height: 7 }, each(0..10))
+    is not none
+}
+
+test "a full square needs a number" {
+  expect built(Plan { level: :easy, pads: 4, width: 2, height: 2 }, each(0..4)) is some(puzzle)
+    and puzzle.clues.size == 1
+}
+
+test "a route that can't fit is given up" {
+  expect built(Plan { level: :easy, pads: 5, width: 2, height: 2 }, 0) is none
+}
