@@ -4,6 +4,8 @@
 // far has one order, a new first pad keeps it that way as long as its other jumps all lead nowhere.
 // A pad that's put in the gap of a later jump will have sunk by then, which makes a crossing.
 import random { Rng }
+import ./clues { Trimmed }
+import ./contest { Contest }
 import ./level { Level }
 import ./pond { Cell, Heading, Pond }
 import ./puzzle { Clue, Puzzle }
@@ -12,6 +14,17 @@ import ./verdict { Budget }
 // The route has to stay within `width` columns and `height` rows.
 pub data Plan { level: Level, pads: Int, width: Int, height: Int }
   where pads >= 1, width >= 1, height >= 1
+
+// Chooses the sides that weren't given, so that a little over a third of the cells have pads.
+pub fn pond_size(pads: Int, width: Int?, height: Int?) -> (Int, Int) {
+  area = pads * 8 / 3
+  match (width, height) {
+    (some(columns), some(rows)) => (columns, rows)
+    (some(columns), none) => (columns, area.ceil_div(columns))
+    (none, some(rows)) => (area.ceil_div(rows), rows)
+    (none, none) => ((area - 1).isqrt() + 1, (area - 1).isqrt() + 1)
+  }
+}
 
 // Longer jumps would scatter the pads over a wide pond.
 const longest_jump = 6
@@ -23,8 +36,28 @@ const tries_per_pad = 10
 // Stops are listed in the order that they were placed, so the frog starts on the last of them.
 data Stop { cell: Cell, is_revealed: Bool = false }
 
+// These are for an effort of 1. A detour that takes longer to rule out would be no fun to follow.
+const jumps_per_detour = 5_000
+const jumps_per_puzzle = 2_000_000
+const jumps_in_all = 10_000_000
+const pads_in_all = 4_000
+
+// Builds many routes, and returns the best puzzle. Returns none if no route suited the plan.
+pub fn make(plan: Plan, seed: u64, effort: Int) -> Trimmed? {
+  var rng = random.new(seed), contest = Contest(plan.level)
+  var detours = Budget(jumps_per_detour), checks = Budget(effort * jumps_per_puzzle)
+  for _ in 0..(effort * pads_in_all).ceil_div(plan.pads) {
+    if detours.spent + checks.spent > effort * jumps_in_all { break }
+    puzzle = build(plan, edit rng, edit detours) else continue
+    :one(solved) = verdict.judge(puzzle, edit checks) else continue
+    contest.enter(clues.trim(solved, edit checks))
+  }
+
+  contest.best
+}
+
 // Returns none if the route keeps getting boxed in.
-pub fn build(plan: Plan, edit rng: Rng, edit budget: Budget) -> Puzzle? {
+fn build(plan: Plan, edit rng: Rng, edit budget: Budget) -> Puzzle? {
   var stops: List<Stop> = [
     Stop { cell: Cell { x: rng.below(plan.width), y: rng.below(plan.height) } },
   ]
@@ -82,7 +115,7 @@ fn appeal(cell: Cell, stops: [Stop], level: Level) -> F64 {
   for index in 1..stops.size {
     toward_landing = cell.heading_to(stops[index - 1].cell) else continue
     if stops[index].cell.heading_to(cell) != toward_landing { continue }
-    weight *= if level.crossing_percent == 0 { 0.01 } else { 4.0 }
+    weight *= if level.wants_crossings() { 4.0 } else { 0.01 }
     break
   }
 

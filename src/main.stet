@@ -2,21 +2,36 @@
 import cli
 import io
 import system
+import ./builder { Plan }
+import ./clues { Trimmed }
+import ./contest
+import ./level { Level }
 import ./notation
 import ./verdict { Budget }
 
 // Makes pencil puzzles in which a frog clears a pond of lily pads, and never turns back.
 data Options {
-  effort: Effort = 1,  // search N times as long
+  effort: Count = 1,  // search N times as long
   command: Command,
 }
 
 Options is cli.Cli { effort as "--effort N", command as "COMMAND" }
 
 type Command =
+  | make(Make)                     // build a new puzzle, and print it
   | solve(puzzle: cli.FileOrDash)  // check that a puzzle has only one order, and print it
 
-type Effort = u32 where it >= 1
+data Make {
+  level: Level = :medium,
+  seed: u64?,      // the same seed gives the same puzzle
+  pads: Count?,    // how many pads, in place of the level's 10, 16, 24 or 36
+  width: Count?,   // use at most N columns
+  height: Count?,  // use at most N rows
+}
+
+Make is cli.Cli { level as "-l --level", seed as "-s --seed" }
+
+type Count = u32 where it >= 1, "has to be at least 1"
 
 // Each holds the message for the user.
 type Failure = no_puzzle(Text) | bad_input(Text) | gave_up(Text)
@@ -28,6 +43,43 @@ fn read_text(file: cli.FileOrDash) -> Text {
   bytes = io.reader_or_stdin(file.path()).read_all()
   text = bytes.utf8() else fail Failure.bad_input("{file.text()} isn't UTF-8 text")
   text.trim_prefix("\u{feff}")
+}
+
+fn fresh_seed() -> u64 { u64(Random.below(1_000_000_000)) }
+
+fn make(options: Make, effort: Int) {
+  pads: Int = options.pads else options.level.pads
+  (width, height) = builder.pond_size(pads, options.width, options.height)
+  if pads.ceil_div(width) > height {
+    fail Failure.bad_input("{pads} pads don't fit in {width} by {height} cells")
+  }
+
+  seed = options.seed else fresh_seed()
+  made = builder.make(Plan { level: options.level, pads, width, height }, seed, effort)
+    else fail Failure.gave_up(
+      "found no {options.level.name} route of {pads} pads in {width} by {height} cells"
+    )
+
+  present(made, "{options.level.name}, seed {seed}")
+}
+
+// Only the puzzle goes to standard output, so that `solve` can read it back.
+fn present(made: Trimmed, caption: Str) {
+  solved = made.solved
+  io.write_stdout(notation.puzzle_text(solved.puzzle))
+  facts = [
+    solved.order.size.with_noun("pad", "pads"),
+    solved.puzzle.clues.size.with_noun("number revealed", "numbers revealed"),
+    contest.forks(solved).with_noun("fork", "forks"),
+    solved.crossings().with_noun("jump across sunken pads", "jumps across sunken pads"),
+  ]
+
+  io.print_error("{caption}: {facts.join(", ")}")
+  if made.doubtful_clues > 0 {
+    io.print_error(
+      "{made.doubtful_clues} of the numbers may not be needed. A higher --effort may tell."
+    )
+  }
 }
 
 fn solve(file: cli.FileOrDash, effort: Int) {
@@ -50,6 +102,7 @@ fn solve(file: cli.FileOrDash, effort: Int) {
 
 fn run(options: Options) {
   match options.command {
+    :make(wishes) => make(wishes, options.effort)
     :solve(file) => solve(file, options.effort)
   }
 }

@@ -1,5 +1,6 @@
 // These tests run the real main on a simulated machine.
 import server/scenarios { CommandResult, run_command }
+import ./model
 
 fn with_tool(scene: fn()) {
   scenarios.run(main, autostart: false, files: [("square.txt", "1 2\no o\n")], scene)
@@ -31,5 +32,54 @@ test "solve refuses what it can't read or solve" with scenarios {
     expect run_command("solve -", input: "1 1") == refusal(2, "two pads have the number 1")
     expect run_command("solve x") == refusal(2, "\"x\": no such file or folder")
     expect run_command("solve square.txt --effort 0").exit_code == 2
+  })
+}
+
+// Checks a printed puzzle against the model, and returns how many of its jumps are crossings.
+fn expect_sound(printed: Str) -> Int {
+  puzzle = notation.parse_puzzle(printed)
+  [order] = model.all_orders(puzzle) else panic("the puzzle doesn't have exactly one order")
+  expect model.is_tight(puzzle, order)
+  model.crossings(puzzle.pond.cells, order)
+}
+
+test "make prints a sound puzzle, with the level's pads and crossings" with scenarios {
+  (level, pads, crossings) = each(("easy", 10, 0), ("medium", 16, 3), ("hard", 24, 5))
+  with_tool(() => {
+    result = run_command("make --level {level} --seed 7")
+    expect result.exit_code == 0 and result.stderr.starts_with("{level}, seed 7: {pads} pads, ")
+    expect result.stdout.words().filter(word => word != ".").size == pads
+    expect expect_sound(result.stdout) >= crossings
+  })
+}
+
+test "a crowded pond reveals only the numbers that it needs" with scenarios {
+  with_tool(() => {
+    result = run_command("make --pads 12 --width 4 --height 3 --seed 1")
+    expect result.stdout.lines().size == 3 and not result.stdout.contains(".")
+    expect expect_sound(result.stdout) >= 2
+  })
+}
+
+test "the seed that's reported makes the same puzzle again" with scenarios {
+  with_tool(() => {
+    first = run_command("make -l easy")
+    seed = first.stderr.trim_prefix("easy, seed ").cut(':').0
+    expect run_command("make -l easy -s {seed}") == first
+    expect run_command("make -l easy -s 1").stdout != run_command("make -l easy -s 2").stdout
+  })
+}
+
+test "make refuses what it can't build" with scenarios {
+  with_tool(() => {
+    expect run_command("make --width 3 --height 5")
+      == refusal(2, "16 pads don't fit in 3 by 5 cells")
+    expect run_command("make --pads 0").exit_code == 2
+
+    // In a single row, the frog can never cross a sunken pad.
+    expect run_command("make --pads 4 --height 1") == refusal(
+      3,
+      "gave up: found no medium route of 4 pads in 10 by 1 cells. A higher --effort may help",
+    )
   })
 }
