@@ -29,18 +29,23 @@ pub fn pond_size(pads: Int, width: Int?, height: Int?) -> (Int, Int) {
 // Longer jumps would scatter the pads over a wide pond.
 const longest_jump = 6
 
-// A route that's boxed in loses up to this many pads, and tries again from there.
-const longest_retreat = 6
-const tries_per_pad = 10
+// A route that can't go on loses a few pads, and tries again from there. If it keeps failing to get
+// further than before, it starts to reveal numbers, and in the end it's abandoned.
+const setbacks_before_revealing = 10
+const setbacks_before_abandoning = 60
 
 // Stops are listed in the order that they were placed, so the frog starts on the last of them.
-data Stop { cell: Cell, is_revealed: Bool = false }
+data Stop {
+  cell: Cell,
+  crossings: Int = 0,  // how many jumps became crossings when this pad was placed
+  is_revealed: Bool = false,
+}
 
 // These are for an effort of 1. A detour that takes longer to rule out would be no fun to follow.
 const jumps_per_detour = 5_000
 const jumps_per_puzzle = 2_000_000
 const jumps_in_all = 10_000_000
-const pads_in_all = 4_000
+const pads_in_all = 2_000
 
 // Builds many routes, and returns the best puzzle. Returns none if no route suited the plan.
 pub fn make(plan: Plan, seed: u64, effort: Int) -> Trimmed? {
@@ -61,20 +66,29 @@ fn build(plan: Plan, edit rng: Rng, edit budget: Budget) -> Puzzle? {
   var stops: List<Stop> = [
     Stop { cell: Cell { x: rng.below(plan.width), y: rng.below(plan.height) } },
   ]
-  var tries_left = tries_per_pad * plan.pads
+  var most_stops = 1, setbacks = 0
   while stops.size < plan.pads {
-    if tries_left == 0 { return none }
-    tries_left -= 1
-
-    cells = takeoffs(stops, plan)
-    if cells.is_empty() {
-      stops.truncate(max(stops.size - rng.between(1, longest_retreat), 1))
+    timely = takeoffs(stops, plan).filter(cell => keeps_pace(stops, cell, plan))
+    cells = by_appeal(timely, stops, plan, edit rng)
+    if first_safe_cell(stops, cells, edit budget) is some(cell) {
+      stops.push(Stop { cell, crossings: new_crossings(stops, cell) })
+    } else if setbacks >= setbacks_before_revealing and cells.first() is some(cell) {
+      stops[stops.size - 1].is_revealed = true
+      stops.push(Stop { cell, crossings: new_crossings(stops, cell) })
     } else {
-      add_first_pad(edit stops, by_appeal(cells, stops, plan.level, edit rng), edit budget)
+      if setbacks == setbacks_before_abandoning { return none }
+      setbacks += 1
+      stops.truncate(max(stops.size - rng.between(1, 4 + setbacks / 4), 1))
+      stops[stops.size - 1].is_revealed = false
+    }
+
+    if stops.size > most_stops {
+      most_stops = stops.size
+      setbacks = 0
     }
   }
 
-  puzzle_of(stops)
+  puzzle_of(without_empty_lines(stops))
 }
 
 // Returns the empty cells from which the frog could jump to the route's first pad and carry on.
@@ -94,9 +108,18 @@ fn takeoffs(stops: [Stop], plan: Plan) -> List<Cell> {
   cells
 }
 
+// Crossings tend to allow other orders, so a route that's left to itself ends up with too few. It
+// may fall two behind its level's share, as long as it catches up by the end.
+fn keeps_pace(stops: [Stop], cell: Cell, plan: Plan) -> Bool {
+  size = stops.size + 1
+  allowed_lag = min(2, (plan.pads - size).ceil_div(3))
+  crossings = stops.sum(stop => stop.crossings) + new_crossings(stops, cell)
+  crossings >= plan.level.crossings_needed(size) - allowed_lag
+}
+
 // Shuffles the cells, so that those with more appeal tend to come first.
-fn by_appeal(take cells: List<Cell>, stops: [Stop], level: Level, edit rng: Rng) -> List<Cell> {
-  var weights = cells.map(cell => appeal(cell, stops, level)), shuffled = List<Cell>()
+fn by_appeal(take cells: List<Cell>, stops: [Stop], plan: Plan, edit rng: Rng) -> List<Cell> {
+  var weights = cells.map(cell => appeal(cell, stops, plan)), shuffled = List<Cell>()
   while rng.weighted(weights) is some(index) {
     shuffled.push(cells.swap_remove(index))
     _ = weights.swap_remove(index)
@@ -105,35 +128,46 @@ fn by_appeal(take cells: List<Cell>, stops: [Stop], level: Level, edit rng: Rng)
   shuffled
 }
 
-// A good cell is near, tempts the reader with other jumps, and makes a crossing if the level wants
-// them.
-fn appeal(cell: Cell, stops: [Stop], level: Level) -> F64 {
+// A good cell tempts the reader with other jumps. If the level wants crossings, it also makes one,
+// or sets one up, or leaves a gap for one.
+fn appeal(cell: Cell, stops: [Stop], plan: Plan) -> F64 {
   first = stops[stops.size - 1].cell
   distance = (cell.x - first.x).abs() + (cell.y - first.y).abs()
   ways = Heading.all.count(heading => stops.any(stop => cell.heading_to(stop.cell) == heading))
-  var weight = F64(ways * ways) / F64(distance)
-  for index in 1..stops.size {
-    toward_landing = cell.heading_to(stops[index - 1].cell) else continue
-    if stops[index].cell.heading_to(cell) != toward_landing { continue }
-    weight *= if level.wants_crossings() { 4.0 } else { 0.01 }
-    break
+  var weight = F64(ways) / F64(distance)
+  is_crossing = new_crossings(stops, cell) > 0
+  if not plan.level.wants_crossings() {
+    return if is_crossing { weight / 100.0 } else { weight }
   }
 
+  longer = copy stops + [Stop { cell }]
+  if is_crossing { weight *= 20.0 }
+  if takeoffs(longer, plan).any(next => new_crossings(longer, next) > 0) { weight *= 5.0 }
+  if distance > 1 { weight *= 3.0 }
   weight
 }
 
-// Starts the route at the first of these cells that leaves it with one order. If none does, a
-// number shows where the new jump lands.
-fn add_first_pad(edit stops: List<Stop>, cells: [Cell], edit budget: Budget) {
-  size = stops.size
-  for cell in cells {
-    stops.push(Stop { cell })
-    if is_first_jump_forced(puzzle_of(stops), edit budget) { return }
-    stops.truncate(size)
+// Counts the jumps that a pad in this cell would turn into crossings.
+fn new_crossings(stops: [Stop], cell: Cell) -> Int {
+  var count = 0
+  for index in 1..stops.size {
+    from = stops[index].cell
+    to = stops[index - 1].cell
+    if cell.is_between(from, to) and not stops.any(stop => stop.cell.is_between(from, to)) {
+      count += 1
+    }
   }
 
-  stops[size - 1].is_revealed = true
-  stops.push(Stop { cell: cells[0] })
+  count
+}
+
+// Returns the first of these cells from which the route would still have only one order.
+fn first_safe_cell(stops: [Stop], cells: [Cell], edit budget: Budget) -> Cell? {
+  for cell in cells {
+    if is_first_jump_forced(puzzle_of(copy stops + [Stop { cell }]), edit budget) { return cell }
+  }
+
+  none
 }
 
 fn is_first_jump_forced(puzzle: Puzzle, edit budget: Budget) -> Bool {
@@ -155,5 +189,15 @@ fn puzzle_of(stops: [Stop]) -> Puzzle {
     if stop.is_revealed { clues.push(Clue { step: start - pad, pad }) }
   }
 
-  Puzzle { pond: Pond(pond.moved_to_corner(stops.map(stop => stop.cell))), start, clues }
+  Puzzle { pond: Pond(stops.map(stop => stop.cell)), start, clues }
+}
+
+// Closes up the rows and columns that have no pads, which changes no jump.
+fn without_empty_lines(stops: [Stop]) -> List<Stop> {
+  columns = Set.of(stops.map(stop => stop.cell.x))
+  rows = Set.of(stops.map(stop => stop.cell.y))
+  stops.map(stop => {
+    cell = Cell { x: columns.count(x => x < stop.cell.x), y: rows.count(y => y < stop.cell.y) }
+    Stop { ..stop, cell }
+  })
 }

@@ -31,3 +31,15 @@ test "a full square needs a number" {
 test "a route that can't fit is given up" {
   expect built(Plan { level: :easy, pads: 5, width: 2, height: 2 }, 0) is none
 }
+
+test "no row or column is empty" {
+  puzzle =
+    built(Plan { level: :hard, pads: 12, width: 50, height: 50 }, each(0..5)) else panic("none")
+  for x in 0..puzzle.pond.width() { expect puzzle.pond.cells.any(cell => cell.x == x) }
+  for y in 0..puzzle.pond.height() { expect puzzle.pond.cells.any(cell => cell.y == y) }
+}
+
+test "the hardest level gets its crossings, with few numbers" {
+  made = make(Plan { level: :expert, pads: 36, width: 10, height: 10 }, 1, 1) else panic("none")
+  expect made.solved.puzzle.clues.size <= 2 and made.solved.crossings() >= 9
+}

@@ -29,6 +29,10 @@ pub fn Cell.heading_to(self, other: Cell) -> Heading? {
   none
 }
 
+pub fn Cell.is_between(self, from: Cell, to: Cell) -> Bool {
+  from.heading_to(self) is some(heading) and @heading_to(to) == heading
+}
+
 // Slides the cells until they touch row 0 and column 0.
 pub fn moved_to_corner(cells: [Cell]) -> List<Cell> {
   left = cells.map(cell => cell.x).min() else return []
