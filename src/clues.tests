@@ -1,10 +1,11 @@
 import ./model
 import ./pond { Pond }
-import ./puzzle { Puzzle }
+import ./puzzle { Clue, Puzzle }
 
 fn revealed(pond: Pond, order: [Size]) -> Solved {
   var budget = Budget(1000)
-  :one(solved) = verdict.judge(puzzle.fully_revealed(pond, order), edit budget) else {
+  clues = List.filled_by(order.size - 1, at => Clue { step: at + 1, pad: order[at + 1] })
+  :one(solved) = verdict.judge(Puzzle { pond, start: order[0], clues }, edit budget) else {
     panic("a puzzle that shows its whole order has no other")
   }
 

@@ -5,6 +5,8 @@ import system
 import ./builder { Plan }
 import ./clues { Trimmed }
 import ./contest
+import ./drawing
+import ./fitter
 import ./level { Level }
 import ./notation
 import ./verdict { Budget }
@@ -18,8 +20,9 @@ data Options {
 Options is cli.Cli { effort as "--effort N", command as "COMMAND" }
 
 type Command =
-  | make(Make)                     // build a new puzzle, and print it
-  | solve(puzzle: cli.FileOrDash)  // check that a puzzle has only one order, and print it
+  | make(Make)                         // build a new puzzle, and print it
+  | fit(drawing: cli.FileOrDash, Fit)  // fit a puzzle to a shape drawn in # and ., and print it
+  | solve(puzzle: cli.FileOrDash)      // check that a puzzle has only one order, and print it
 
 data Make {
   level: Level = :medium,
@@ -30,6 +33,13 @@ data Make {
 }
 
 Make is cli.Cli { level as "-l --level", seed as "-s --seed" }
+
+data Fit {
+  level: Level = :medium,
+  seed: u64?,  // the same seed gives the same puzzle
+}
+
+Fit is cli.Cli { level as "-l --level", seed as "-s --seed" }
 
 type Count = u32 where it >= 1, "has to be at least 1"
 
@@ -61,6 +71,24 @@ fn make(options: Make, effort: Int) {
     )
 
   present(made, "{options.level.name}, seed {seed}")
+}
+
+fn fit(file: cli.FileOrDash, options: Fit, effort: Int) {
+  shape = drawing.parse_shape(read_text(file)) catch drawing.Mistake(mistake) {
+    fail Failure.bad_input(mistake.message())
+  }
+
+  level = options.level
+  seed = options.seed else fresh_seed()
+  match fitter.fit(shape, level, seed, effort) {
+    :fitted(made) => present(made, "{level.name}, seed {seed}")
+    :in_pieces => fail Failure.no_puzzle("the drawing is in pieces that share no row or column")
+    :no_route => fail Failure.no_puzzle("no route visits every pad of this drawing")
+    :too_few_crossings => fail Failure.no_puzzle(
+      "no route of this drawing crosses sunken pads often enough to be {level.name}. Try an easier --level"
+    )
+    :gave_up => fail Failure.gave_up("found no {level.name} route for this drawing")
+  }
 }
 
 // Only the puzzle goes to standard output, so that `solve` can read it back.
@@ -103,6 +131,7 @@ fn solve(file: cli.FileOrDash, effort: Int) {
 fn run(options: Options) {
   match options.command {
     :make(wishes) => make(wishes, options.effort)
+    :fit(file, wishes) => fit(file, wishes, options.effort)
     :solve(file) => solve(file, options.effort)
   }
 }

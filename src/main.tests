@@ -83,3 +83,27 @@ test "make refuses what it can't build" with scenarios {
     )
   })
 }
+
+test "fit prints a sound puzzle of the shape, from the marked start" with scenarios {
+  with_tool(() => {
+    result = run_command("fit - --seed 1", input: ".##\nS##\n.#.\n")
+    expect result.stdout == ". o o\n1 o o\n. o .\n"
+    expect result.stderr
+      == "medium, seed 1: 6 pads, 0 numbers revealed, 1 fork, 1 jump across sunken pads\n"
+  })
+}
+
+test "fit says why a drawing can't be used" with scenarios {
+  with_tool(() => {
+    expect run_command("fit -", input: "") == refusal(2, "the drawing has no pads")
+    expect run_command("fit -", input: "#.\n.#")
+      == refusal(1, "the drawing is in pieces that share no row or column")
+    expect run_command("fit -", input: "#S#")
+      == refusal(1, "no route visits every pad of this drawing")
+    expect run_command("fit - -l hard", input: "###") == refusal(
+      1,
+      "no route of this drawing crosses sunken pads often enough to be hard. Try an easier --level",
+    )
+    expect run_command("fit - -l easy", input: "S##").stdout == "1 o o\n"
+  })
+}

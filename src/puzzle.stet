@@ -23,9 +23,3 @@ pub fn Puzzle.without_clue(self, index: Size) -> Puzzle {
   _ = clues.remove(index)
   Puzzle { ..self, clues }
 }
-
-// Returns the puzzle that reveals the whole of this order.
-pub fn fully_revealed(pond: Pond, order: [Pad]) -> Puzzle {
-  clues = List.filled_by(order.size - 1, index => Clue { step: index + 1, pad: order[index + 1] })
-  Puzzle { pond, start: order[0], clues }
-}

@@ -1,7 +1,7 @@
 // Decides whether a puzzle has exactly one order.
 import ./pond { Pad }
 import ./puzzle { Puzzle }
-import ./search { Limits }
+import ./search { Findings, Limits }
 
 // A puzzle, and the only order that solves it. Only `judge` can make one, and all that the program
 // offers as a puzzle is one of these.
@@ -15,9 +15,14 @@ pub type Budget { per_search: Int, pub readonly spent: Int = 0 }
 
 pub fn Budget.new(per_search: Int) -> Budget { Budget { per_search } }
 
+pub fn Budget.search(edit self, puzzle: Puzzle, max_orders: Int, seed: u64 = 0) -> Findings {
+  findings = search.find_orders(puzzle, Limits { orders: max_orders, jumps: @per_search }, seed)
+  @spent += findings.jumps_tried
+  findings
+}
+
 pub fn judge(take puzzle: Puzzle, edit budget: Budget) -> Verdict {
-  findings = search.find_orders(puzzle, Limits { orders: 2, jumps: budget.per_search })
-  budget.spent += findings.jumps_tried
+  findings = budget.search(puzzle, 2)
   match findings.orders {
     [first, second, ..] => :several(first, second)
     [order] if findings.is_complete => :one(Solved { puzzle, order })

@@ -1,0 +1,52 @@
+import ./model
+
+// Whether the order crosses sunken pads often enough, by the shares that README.md gives.
+fn is_hard_enough(level: Level, pond: Pond, order: [Pad]) -> Bool {
+  crossings = model.crossings(pond.cells, order)
+  jumps = order.size - 1
+  match level {
+    :easy => true
+    :medium => crossings > 0 and 100 * crossings >= 15 * jumps
+    :hard => crossings > 0 and 5 * crossings >= jumps
+    :expert => crossings > 0 and 4 * crossings >= jumps
+  }
+}
+
+test "a shape gets a sound puzzle if it has one, and the true reason if not" (
+  bits: u16,
+  marked: u8?,
+  level: Level,
+  seed: u64,
+) {
+  // Leaving out three corners keeps the model quick.
+  pond = Pond(model.cells_of((bits & 0x6ff6) | 1))
+  shape = Shape { pond, start: marked.map(pick => Pad(pick % pond.pad_count())) }
+  var orders = List<List<Pad>>()
+  for start in 0..pond.pad_count() {
+    if (shape.start else start) == start { orders += model.all_orders(Puzzle { pond, start }) }
+  }
+
+  suitable = orders.filter(order => is_hard_enough(level, pond, order))
+  match fit(shape, level, seed, 1) {
+    :fitted(made) => {
+      expect made.solved.puzzle.pond.cells == pond.cells and suitable.has(made.solved.order)
+      expect made.doubtful_clues == 0 and model.is_tight(made.solved.puzzle, made.solved.order)
+    }
+    :in_pieces | :no_route => expect orders.is_empty()
+    :too_few_crossings => expect suitable.is_empty() and not orders.is_empty()
+    :gave_up => panic("a small shape can be searched in full")
+  }
+}
+
+test "a full square gets a puzzle at every level" {
+  shape = drawing.parse_shape("####\n".repeat(4))
+  level = each(Level.all)
+  :fitted(made) = fit(shape, level, 1, 1) else panic("no puzzle")
+  expect model.is_tight(made.solved.puzzle, made.solved.order)
+  expect is_hard_enough(level, shape.pond, made.solved.order)
+}
+
+test "two large pieces are refused at once" {
+  shape = drawing.parse_shape("######\n".repeat(6) + "......######\n".repeat(6))
+  expect fit(shape, :easy, 1, 1) is :in_pieces
+}
