@@ -9,15 +9,19 @@ import ./drawing
 import ./fitter
 import ./level { Level }
 import ./notation
-import ./verdict { Budget }
+import ./picture
+import ./verdict { Budget, Solved }
 
 // Makes pencil puzzles in which a frog clears a pond of lily pads, and never turns back.
 data Options {
+  puzzle: cli.File?,  // save the puzzle as an SVG picture
   effort: Count = 1,  // search N times as long
   command: Command,
 }
 
-Options is cli.Cli { effort as "--effort N", command as "COMMAND" }
+Options is cli.Cli {
+  puzzle as "-p --puzzle FILE", effort as "--effort N", command as "COMMAND"
+}
 
 type Command =
   | make(Make)                         // build a new puzzle, and print it
@@ -46,6 +50,9 @@ type Count = u32 where it >= 1, "has to be at least 1"
 // Each holds the message for the user.
 type Failure = no_puzzle(Text) | bad_input(Text) | gave_up(Text)
 
+// What the pictures show.
+data Sheet { solved: Solved, caption: Text }
+
 // This takes a few seconds.
 const jumps_to_solve = 50_000_000
 
@@ -57,7 +64,7 @@ fn read_text(file: cli.FileOrDash) -> Text {
 
 fn fresh_seed() -> u64 { u64(Random.below(1_000_000_000)) }
 
-fn make(options: Make, effort: Int) {
+fn make(options: Make, effort: Int) -> Sheet {
   pads: Int = options.pads else options.level.pads
   (width, height) = builder.pond_size(pads, options.width, options.height)
   if pads.ceil_div(width) > height {
@@ -73,7 +80,7 @@ fn make(options: Make, effort: Int) {
   present(made, "{options.level.name}, seed {seed}")
 }
 
-fn fit(file: cli.FileOrDash, options: Fit, effort: Int) {
+fn fit(file: cli.FileOrDash, options: Fit, effort: Int) -> Sheet {
   shape = drawing.parse_shape(read_text(file)) catch drawing.Mistake(mistake) {
     fail Failure.bad_input(mistake.message())
   }
@@ -92,7 +99,7 @@ fn fit(file: cli.FileOrDash, options: Fit, effort: Int) {
 }
 
 // Only the puzzle goes to standard output, so that `solve` can read it back.
-fn present(made: Trimmed, caption: Str) {
+fn present(made: Trimmed, caption: Str) -> Sheet {
   solved = made.solved
   io.write_stdout(notation.puzzle_text(solved.puzzle))
   facts = [
@@ -108,16 +115,21 @@ fn present(made: Trimmed, caption: Str) {
       "{made.doubtful_clues} of the numbers may not be needed. A higher --effort may tell."
     )
   }
+
+  Sheet { solved, caption: "{solved.order.size.with_noun("pad", "pads")}, {caption}" }
 }
 
-fn solve(file: cli.FileOrDash, effort: Int) {
+fn solve(file: cli.FileOrDash, effort: Int) -> Sheet {
   puzzle = notation.parse_puzzle(read_text(file)) catch notation.Mistake(mistake) {
     fail Failure.bad_input(mistake.message())
   }
 
   var budget = Budget(effort * jumps_to_solve)
   match verdict.judge(puzzle, edit budget) {
-    :one(solved) => io.write_stdout(notation.order_text(puzzle.pond, solved.order))
+    :one(solved) => {
+      io.write_stdout(notation.order_text(puzzle.pond, solved.order))
+      Sheet { solved, caption: solved.order.size.with_noun("pad", "pads") }
+    }
     :several(first, second) => {
       grids = [first, second].map(order => notation.order_text(puzzle.pond, order))
       io.write_stdout(grids.join("\n"))
@@ -128,11 +140,28 @@ fn solve(file: cli.FileOrDash, effort: Int) {
   }
 }
 
+fn refuse_same_file(first: Path?, second: Path?, message: Str) {
+  if first is some(one) and second is some(other) and io.is_same_file(one, other) {
+    fail Failure.bad_input(message)
+  }
+}
+
+fn save(path: Path, svg: Str) { io.save_or_print(path, add => add(svg)) }
+
 fn run(options: Options) {
-  match options.command {
+  puzzle_path = options.puzzle?.path()
+  if options.command is :fit(input, _) | :solve(input) {
+    refuse_same_file(input.path(), puzzle_path, "--puzzle would overwrite the input")
+  }
+
+  sheet = match options.command {
     :make(wishes) => make(wishes, options.effort)
     :fit(file, wishes) => fit(file, wishes, options.effort)
     :solve(file) => solve(file, options.effort)
+  }
+
+  if puzzle_path is some(path) {
+    save(path, picture.puzzle_svg(sheet.solved.puzzle, sheet.caption))
   }
 }
 

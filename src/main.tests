@@ -1,5 +1,5 @@
 // These tests run the real main on a simulated machine.
-import server/scenarios { CommandResult, run_command }
+import server/scenarios { CommandResult, read_file, run_command }
 import ./model
 
 fn with_tool(scene: fn()) {
@@ -105,5 +105,23 @@ test "fit says why a drawing can't be used" with scenarios {
       "no route of this drawing crosses sunken pads often enough to be hard. Try an easier --level",
     )
     expect run_command("fit - -l easy", input: "S##").stdout == "1 o o\n"
+  })
+}
+
+test "the saved picture shows the puzzle that was printed" with scenarios {
+  with_tool(() => {
+    printed = notation.parse_puzzle(run_command("make -l easy -s 3 --puzzle p.svg").stdout)
+    expect read_file("p.svg") == picture.puzzle_svg(printed, "10 pads, easy, seed 3")
+  })
+}
+
+test "a picture isn't saved over the input, or for a faulty puzzle" with scenarios {
+  with_tool(() => {
+    expect run_command("solve square.txt -p ./square.txt")
+      == refusal(2, "--puzzle would overwrite the input")
+    expect read_file("square.txt") == "1 2\no o\n"
+    expect run_command("solve - -p p.svg", input: "1 o\no o").exit_code == 1
+    expect read_file("p.svg") is none
+    expect run_command("solve square.txt -p nowhere/p.svg").exit_code == 2
   })
 }

@@ -1,0 +1,90 @@
+// Draws a puzzle as an SVG sheet that can be printed.
+import markup
+import ./pond { Cell, Pond }
+import ./puzzle { Puzzle }
+
+// Sizes are in pixels.
+const cell_size = 76
+const margin = 28
+const shore = 14  // the water around the outermost cells
+const header_height = 96
+const line_height = 22
+const narrowest_sheet = 560
+
+const artwork: Html = embed "artwork.html"
+
+const instructions: List<Text> = [
+  "Number the pads in the order that the frog visits them, each exactly once.",
+  "It jumps along a row or column to the next pad that's still afloat.",
+  "A pad sinks behind it, so later jumps can cross the gap.",
+  "It may go straight on or turn, but it never turns back.",
+]
+
+// This isn't given the order, so it can't show it.
+pub fn puzzle_svg(puzzle: Puzzle, caption: Str) -> Text {
+  var footer = List<Html>()
+  for index, line in instructions {
+    footer.push("<text y='{index * line_height}' text-anchor='middle'>{line}</text>\n")
+  }
+
+  sheet(puzzle.pond, caption, pads(puzzle.pond, puzzle.numbers()), footer)
+}
+
+// `scene` is drawn with the middle of the top left cell at its origin. `footer` has a line in each
+// item, and its origin is below the middle of the pond.
+fn sheet(pond: Pond, caption: Str, scene: Html, footer: [Html]) -> Text {
+  pond_width = pond.width() * cell_size + 2 * shore
+  pond_height = pond.height() * cell_size + 2 * shore
+  width = max(pond_width + 2 * margin, narrowest_sheet)
+  left = (width - pond_width) / 2
+  footer_top = header_height + pond_height + margin + 6
+  height = footer_top + footer.size * line_height + 6
+  inset = shore + cell_size / 2
+  svg: Html = """
+    <svg xmlns="http://www.w3.org/2000/svg" width="{width}" height="{height}" viewBox="0 0 {width} {height}" font-family="Georgia, 'DejaVu Serif', serif" fill="#1d3b2a">
+    <title>The Frog Never Turns Back</title>
+    {artwork}
+    <rect width="{width}" height="{height}" fill="#fff"/>
+    <text x="{width / 2}" y="50" text-anchor="middle" font-size="28" font-weight="bold">The Frog Never Turns Back</text>
+    <text x="{width / 2}" y="77" text-anchor="middle" font-size="15" font-style="italic">{caption}</text>
+    <rect x="{left}" y="{header_height}" width="{pond_width}" height="{pond_height}" rx="34" fill="#dff1f8" stroke="#8fc2d6" stroke-width="3"/>
+    <g transform="translate({left + inset} {header_height + inset})" text-anchor="middle" font-family="Helvetica, Arial, sans-serif" font-weight="bold">
+    {guides(pond)}{scene}</g>
+    <g transform="translate({width / 2} {footer_top})" font-size="13">
+    {footer}</g>
+    </svg>
+
+    """
+
+  svg.xml()
+}
+
+// Faint lines lead the eye along each row and column.
+fn guides(pond: Pond) -> Html {
+  var path = ""
+  right = (pond.width() - 1) * cell_size
+  bottom = (pond.height() - 1) * cell_size
+  for column in 0..pond.width() { path.add("M{column * cell_size} 0V{bottom}") }
+  for row in 0..pond.height() { path.add("M0 {row * cell_size}H{right}") }
+  "<path d='{path}' fill='none' stroke='#b7dae8' stroke-width='1.5' stroke-linecap='square'/>\n"
+}
+
+// The builder lists pads in the route's order, so they're sorted here to keep that out of the file.
+fn pads(pond: Pond, numbers: [Int?]) -> Html {
+  var in_rows = List.filled_by(pond.pad_count(), pad => pad)
+  in_rows.sort_by(pad => (pond.cells[pad].y, pond.cells[pad].x))
+  Html.join(in_rows.map(pad => lily_pad(pond.cells[pad], numbers[pad])))
+}
+
+fn lily_pad(cell: Cell, number: Int?) -> Html {
+  // The notches point along the diagonals, more or less, where no jump comes in.
+  angle =
+    35 + 90 * ((cell.x * cell.x + 3 * cell.y + cell.x * cell.y) % 4) + 10 * ((cell.x + cell.y) % 3)
+  label: Html = match number {
+    none => ""
+    some(1) => "<use href='#frog'/><text y='16' font-size='16'>1</text>"
+    some(shown) => "<text y='7' font-size='{if shown < 1000 { 21 } else { 17 }}'>{shown}</text>"
+  }
+
+  "<g transform='translate({cell.x * cell_size} {cell.y * cell_size})'><use href='#pad' transform='rotate({angle})'/>{label}</g>\n"
+}
