@@ -16,4 +16,10 @@
     <circle cx="8.5" cy="-19" r="1.8" fill="#1f4d26"/>
     <path d="M-9-9Q0-2 9-9" fill="none"/>
   </g>
+  <marker id="hop" orient="auto" markerUnits="userSpaceOnUse" overflow="visible">
+    <path d="M-2-6L9 0L-2 6Z" fill="#1f4e79"/>
+  </marker>
+  <marker id="leap" orient="auto" markerUnits="userSpaceOnUse" overflow="visible">
+    <path d="M-2-6L9 0L-2 6Z" fill="#d4570f"/>
+  </marker>
 </defs>

@@ -15,12 +15,13 @@ import ./verdict { Budget, Solved }
 // Makes pencil puzzles in which a frog clears a pond of lily pads, and never turns back.
 data Options {
   puzzle: cli.File?,  // save the puzzle as an SVG picture
+  key: cli.File?,     // save the answer as an SVG picture
   effort: Count = 1,  // search N times as long
   command: Command,
 }
 
 Options is cli.Cli {
-  puzzle as "-p --puzzle FILE", effort as "--effort N", command as "COMMAND"
+  puzzle as "-p --puzzle FILE", key as "-k --key FILE", effort as "--effort N", command as "COMMAND"
 }
 
 type Command =
@@ -150,8 +151,10 @@ fn save(path: Path, svg: Str) { io.save_or_print(path, add => add(svg)) }
 
 fn run(options: Options) {
   puzzle_path = options.puzzle?.path()
+  key_path = options.key?.path()
   if options.command is :fit(input, _) | :solve(input) {
     refuse_same_file(input.path(), puzzle_path, "--puzzle would overwrite the input")
+    refuse_same_file(input.path(), key_path, "--key would overwrite the input")
   }
 
   sheet = match options.command {
@@ -163,6 +166,10 @@ fn run(options: Options) {
   if puzzle_path is some(path) {
     save(path, picture.puzzle_svg(sheet.solved.puzzle, sheet.caption))
   }
+
+  // Two names can only be compared once their file exists.
+  refuse_same_file(puzzle_path, key_path, "--key would overwrite the puzzle")
+  if key_path is some(path) { save(path, picture.key_svg(sheet.solved, sheet.caption)) }
 }
 
 fn report(exit_code: u8, message: Str) -> u8 {

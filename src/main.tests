@@ -125,3 +125,18 @@ test "a picture isn't saved over the input, or for a faulty puzzle" with scenari
     expect run_command("solve square.txt -p nowhere/p.svg").exit_code == 2
   })
 }
+
+test "the key is saved, but not over the input or the puzzle" with scenarios {
+  with_tool(() => {
+    expect run_command("solve square.txt -p p.svg -k k.svg").exit_code == 0
+    expect read_file("k.svg") is some(key)
+      and key.contains("Key: 4 pads")
+      and key.contains(">4</text>")
+    expect read_file("p.svg") is some(sheet) and not sheet.contains(">4</text>")
+    expect run_command("solve square.txt -k square.txt")
+      == refusal(2, "--key would overwrite the input")
+    expect run_command("solve square.txt -p x.svg -k ./x.svg").stderr
+      == "frog: --key would overwrite the puzzle\n"
+    expect read_file("x.svg") == read_file("p.svg")
+  })
+}

@@ -47,11 +47,7 @@ pub fn parse_puzzle(text: Str) -> Puzzle {
 pub fn puzzle_text(puzzle: Puzzle) -> Text { grid_text(puzzle.pond, puzzle.numbers()) }
 
 // Writes the pond with a number on every pad.
-pub fn order_text(pond: Pond, order: [Pad]) -> Text {
-  var numbers = List<Int?>.filled(pond.pad_count(), none)
-  for step, pad in order { numbers[pad] = step + 1 }
-  grid_text(pond, numbers)
-}
+pub fn order_text(pond: Pond, order: [Pad]) -> Text { grid_text(pond, pond.numbers_of(order)) }
 
 fn grid_text(pond: Pond, numbers: [Int?]) -> Text {
   var rows = List.filled(pond.height(), List<Text>.filled(pond.width(), "."))

@@ -1,12 +1,13 @@
-// Draws a puzzle as an SVG sheet that can be printed.
+// Draws a puzzle and its key as SVG sheets that can be printed.
 import markup
+import ./arrows { cell_size }
 import ./pond { Cell, Pond }
 import ./puzzle { Puzzle }
+import ./verdict { Solved }
 
 // Sizes are in pixels.
-const cell_size = 76
 const margin = 28
-const shore = 14  // the water around the outermost cells
+const shore = 16  // the water around the outermost cells
 const header_height = 96
 const line_height = 22
 const narrowest_sheet = 560
@@ -28,6 +29,37 @@ pub fn puzzle_svg(puzzle: Puzzle, caption: Str) -> Text {
   }
 
   sheet(puzzle.pond, caption, pads(puzzle.pond, puzzle.numbers()), footer)
+}
+
+pub fn key_svg(solved: Solved, caption: Str) -> Text {
+  pond = solved.puzzle.pond
+  var scene = pads(pond, pond.numbers_of(solved.order))
+
+  // The crossings go underneath, so that they don't cut through the other arrows' heads.
+  for jump in arrows.lay_out(solved).sorted_by(each => each.lane == 0) {
+    scene.add(arrow(jump.path(), jump.lane != 0))
+  }
+
+  var footer: List<Html> = [legend(0, false, "a jump")]
+  if solved.crossings() > 0 {
+    footer.push(legend(1, true, "a jump across pads that have sunk"))
+  }
+
+  sheet(pond, "Key: {caption}", scene, footer)
+}
+
+// Crossings are dashed as well as orange, so that they stand out in black and white.
+fn arrow(path: Str, is_crossing: Bool) -> Html {
+  if is_crossing {
+    "<path d='{path}' fill='none' stroke='#d4570f' stroke-width='2.5' stroke-dasharray='7 3' marker-end='url(#leap)'/>\n"
+  } else {
+    "<path d='{path}' fill='none' stroke='#1f4e79' stroke-width='3' marker-end='url(#hop)'/>\n"
+  }
+}
+
+fn legend(line: Int, is_crossing: Bool, meaning: Str) -> Html {
+  y = line * line_height
+  "<text x='-80' y='{y}'>{meaning}</text>{arrow("M-140,{y - 4} h40", is_crossing)}"
 }
 
 // `scene` is drawn with the middle of the top left cell at its origin. `footer` has a line in each
@@ -77,7 +109,7 @@ fn pads(pond: Pond, numbers: [Int?]) -> Html {
 }
 
 fn lily_pad(cell: Cell, number: Int?) -> Html {
-  // The notches point along the diagonals, more or less, where no jump comes in.
+  // The notches look haphazard, but depend only on the cell, so they hold no hint.
   angle =
     35 + 90 * ((cell.x * cell.x + 3 * cell.y + cell.x * cell.y) % 4) + 10 * ((cell.x + cell.y) % 3)
   label: Html = match number {

@@ -102,3 +102,10 @@ pub fn Pond.crossings(self, order: [Pad]) -> Int {
 
   count
 }
+
+// Returns the number that this order gives each pad, counting from 1.
+pub fn Pond.numbers_of(self, order: [Pad]) -> List<Int?> {
+  var numbers = List<Int?>.filled(@pad_count(), none)
+  for step, pad in order { numbers[pad] = step + 1 }
+  numbers
+}
