@@ -1,4 +1,5 @@
 // Where the lily pads lie, and where a jump from one of them lands.
+import ./rules
 
 // x counts columns from the left, and y counts rows from the top.
 pub data Cell { x: Int, y: Int }
@@ -45,11 +46,41 @@ pub type Pond {
   // The nearest pad in each heading while all are afloat, so that a jump needn't look at water.
   neighbors: List<[Pad?; 4]>,
 }
+  claim are_apart(@cells)
+  claim @neighbors.size == @cells.size and every pad in 0..@cells.size {
+    every heading: Heading {
+      is_nearest(@cells, @cells[pad], heading, @neighbors[pad][Int(heading)])
+    }
+  }
+
+pub spec fn are_apart(cells: [Cell]) -> Bool {
+  every i in 0..cells.size {
+    every j in 0..i { cells[i] != cells[j] }
+  }
+}
+
+// Whether `found` is the first pad in that heading, or is none because there isn't one.
+spec fn is_nearest(cells: [Cell], from: Cell, heading: Heading, found: Pad?) -> Bool {
+  (if found is some(pad) { pad < cells.size and from.heading_to(cells[pad]) == heading })
+    and every other in 0..cells.size {
+      if from.heading_to(cells[other]) == heading { is_reached_by(cells, heading, found, other) }
+    }
+}
+
+// Whether a jump in this heading finds a pad no later than it comes to `other`.
+pub spec fn is_reached_by(cells: [Cell], heading: Heading, found: Pad?, other: Int) -> Bool {
+  found is some(pad)
+    and pad < cells.size
+    and 0 <= other < cells.size
+    and (pad == other or cells[pad].heading_to(cells[other]) == heading)
+}
 
 pub fn Pond.new(take cells: List<Cell>) -> Pond {
   require every i in 0..cells.size {
     every j in 0..i { cells[i] != cells[j] }
   }
+
+  claim result.cells == old cells
 
   var neighbors = List<[Pad?; 4]>()
   for cell in cells {
@@ -65,8 +96,13 @@ pub fn Pond.new(take cells: List<Cell>) -> Pond {
 }
 
 fn nearest(cells: [Cell], from: Cell, heading: Heading) -> Pad? {
+  proved require are_apart(cells)
+  claim is_nearest(cells, from, heading, result)
+
   var best: Pad? = none
   for pad, cell in cells {
+    invariant is_nearest(cells[..pad], from, heading, best)
+
     if from.heading_to(cell) != heading { continue }
     if best is some(rival) and cell.heading_to(cells[rival]) != heading { continue }
     best = pad
@@ -83,18 +119,44 @@ pub fn Pond.height(self) -> Int { @cells.map(cell => cell.y + 1).max() else 0 }
 
 // Returns the first pad in that heading that's still afloat.
 pub fn Pond.landing(self, afloat: [Bool], from: Pad, heading: Heading) -> Pad? {
+  require from < @cells.size, afloat.size == @cells.size
+  claim if result is some(found) {
+    found < @cells.size and afloat[found] and @cells[from].heading_to(@cells[found]) == heading
+  }
+
+  claim every other in 0..@cells.size {
+    if afloat[other] and @cells[from].heading_to(@cells[other]) == heading {
+      is_reached_by(@cells, heading, result, other)
+    }
+  }
+
   var pad = try @neighbors[from][Int(heading)]
-  while not afloat[pad] { pad = try @neighbors[pad][Int(heading)] }
+  while not afloat[pad] {
+    invariant pad < @cells.size and @cells[from].heading_to(@cells[pad]) == heading
+    invariant every other in 0..@cells.size {
+      if afloat[other] and @cells[from].heading_to(@cells[other]) == heading {
+        is_reached_by(@cells, heading, pad, other)
+      }
+    }
+
+    pad = try @neighbors[pad][Int(heading)]
+  }
+
   pad
 }
 
 // Whether any pad lies between these two. If so, the frog can only jump once it has sunk.
 pub fn Pond.has_pad_between(self, from: Pad, to: Pad) -> Bool {
+  require from < @cells.size, to < @cells.size
+  claim result == rules.passes_a_pad(@cells, from, to)
+
   @cells[from].heading_to(@cells[to]) is some(heading) and @neighbors[from][Int(heading)] != to
 }
 
 // Counts the jumps that cross a sunken pad, when the frog visits the pads in this order.
 pub fn Pond.crossings(self, order: [Pad]) -> Int {
+  claim result == rules.crossings(@cells, order)
+
   var count = 0
   for step in 1..order.size {
     if @has_pad_between(order[step - 1], order[step]) { count += 1 }
