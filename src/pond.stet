@@ -120,6 +120,7 @@ pub fn Pond.height(self) -> Int { @cells.map(cell => cell.y + 1).max() else 0 }
 // Returns the first pad in that heading that's still afloat.
 pub fn Pond.landing(self, afloat: [Bool], from: Pad, heading: Heading) -> Pad? {
   require from < @cells.size, afloat.size == @cells.size
+  claim terminates
   claim if result is some(found) {
     found < @cells.size and afloat[found] and @cells[from].heading_to(@cells[found]) == heading
   }
@@ -132,6 +133,7 @@ pub fn Pond.landing(self, afloat: [Bool], from: Pad, heading: Heading) -> Pad? {
 
   var pad = try @neighbors[from][Int(heading)]
   while not afloat[pad] {
+    decreases room_ahead(@cells[pad], heading)
     invariant pad < @cells.size and @cells[from].heading_to(@cells[pad]) == heading
     invariant every other in 0..@cells.size {
       if afloat[other] and @cells[from].heading_to(@cells[other]) == heading {
@@ -143,6 +145,16 @@ pub fn Pond.landing(self, afloat: [Bool], from: Pad, heading: Heading) -> Pad? {
   }
 
   pad
+}
+
+// How far it is to the edge of what an Int can hold.
+spec fn room_ahead(cell: Cell, heading: Heading) -> Int {
+  match heading {
+    :up => cell.y - Int.min_value()
+    :right => Int.max_value() - cell.x
+    :down => Int.max_value() - cell.y
+    :left => cell.x - Int.min_value()
+  }
 }
 
 // Whether any pad lies between these two. If so, the frog can only jump once it has sunk.

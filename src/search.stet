@@ -1,7 +1,10 @@
 // Lists the orders that solve a puzzle, by trying every jump and backing up.
 import random
-import ./pond { Heading, Pad, Pond }
-import ./puzzle { Puzzle }
+import ./pond { Cell, Heading, Pad, Pond }
+import ./puzzle { Clue, Puzzle }
+import ./rules { is_route, is_visited_before, solves }
+
+part search_proofs
 
 // A search can take exponential time, so it stops at either of these.
 pub data Limits { orders: Int, jumps: Int }
@@ -14,6 +17,14 @@ pub data Findings {
 
 // The seed only decides which jumps are tried first.
 pub fn find_orders(puzzle: Puzzle, limits: Limits, seed: u64 = 0) -> Findings {
+  claim every order in result.orders { solves(puzzle, order) }
+  claim result.orders.all_distinct(order => order)
+  claim if result.is_complete {
+    every order: List<Pad> {
+      if solves(puzzle, order) { result.orders.has(order) }
+    }
+  }
+
   var search = Search {
     afloat: List.filled(puzzle.pond.pad_count(), true),
     path: [puzzle.start],
@@ -24,7 +35,11 @@ pub fn find_orders(puzzle: Puzzle, limits: Limits, seed: u64 = 0) -> Findings {
   schedule = Schedule(puzzle)
   var last = copy schedule.pad_at[puzzle.pond.pad_count() - 1]
   for pad in 0..puzzle.pond.pad_count() {
-    if not search.can_still_visit(puzzle.pond, pad, edit last) {
+    invariant every order: List<Pad> {
+      if solves(puzzle, order) { ends_on(order, last) }
+    }
+
+    if not search.can_still_visit(puzzle, pad, edit last) {
       return Findings { orders: [], is_complete: true, jumps_tried: 0 }
     }
   }
@@ -37,6 +52,8 @@ pub fn find_orders(puzzle: Puzzle, limits: Limits, seed: u64 = 0) -> Findings {
 type Schedule { pad_at: List<Pad?>, step_of: List<Size?> }
 
 fn Schedule.new(puzzle: Puzzle) -> Schedule {
+  claim result.follows_from(puzzle)
+
   count = puzzle.pond.pad_count()
   var pad_at = List<Pad?>.filled(count, none), step_of = List<Size?>.filled(count, none)
   for clue in puzzle.clues {
@@ -69,8 +86,25 @@ fn Search.explore(
   back: Heading?,
   last: Pad?,
 ) -> Bool {
+  proved require schedule.follows_from(puzzle), is_route(puzzle, @path)
+  proved require has_sunk(puzzle, @afloat, @path)
+  proved require back == way_back(puzzle.pond.cells, @path)
+  proved require are_solutions(puzzle, @orders)
+  proved require every order in @orders { not begins(order, @path) }
+  claim are_solutions(puzzle, @orders)
+  claim every order in old @orders { @orders.has(order) }
+  claim every order in @orders { (old @orders).has(order) or begins(order, old @path) }
+  claim if result { @path == old @path and @afloat == old @afloat }
+  claim if result {
+    every order: List<Pad> {
+      if completes(puzzle, old @path, order) and ends_on(order, last) { @orders.has(order) }
+    }
+  }
+
   step = @path.size
   if step == puzzle.pond.pad_count() {
+    proof full_route_visits_all(puzzle, @path)
+
     // The schedule holds only one of two clues that contradict each other.
     if puzzle.clues.all(clue => @path[clue.step] == clue.pad) { @orders.push(@path) }
     return @orders.size < @limits.orders
@@ -79,10 +113,37 @@ fn Search.explore(
   here = @path[step - 1]
   if here == last { return true }
 
+  spec path = @path
   @afloat[here] = false
+  spec afloat = @afloat
   first = @rng.below(4)
   for turn in 0..4 {
+    invariant @path == path and @afloat == afloat
+    invariant are_solutions(puzzle, @orders)
+    invariant every order in old @orders { @orders.has(order) }
+    invariant every order in @orders {
+      (old @orders).has(order)
+        or (begins(order, path) and was_tried(puzzle, order, step, first, turn))
+    }
+
+    invariant every order: List<Pad> {
+      if completes(puzzle, path, order)
+          and ends_on(order, last)
+          and was_tried(puzzle, order, step, first, turn) {
+        @orders.has(order)
+      }
+    }
+
     heading = Heading.all[(first + turn) % 4]
+    prove every order: List<Pad> {
+      if completes(puzzle, path, order)
+          and heading_into(puzzle.pond.cells, order, step) == heading {
+        heading != back and puzzle.pond.landing(afloat, here, heading) == order[step]
+      }
+    } by {
+      jump_is_found(puzzle, afloat, path, order, heading)
+    }
+
     if heading == back { continue }
     next = puzzle.pond.landing(@afloat, here, heading) else continue
     if not schedule.allows(step, next) { continue }
@@ -90,8 +151,9 @@ fn Search.explore(
 
     @jumps_tried += 1
     @path.push(next)
+    proof found_jump_is_legal(puzzle, afloat, path, heading, next)
     var next_last = last
-    if @can_leave(puzzle.pond, here, edit next_last) {
+    if @can_leave(puzzle, here, edit next_last) {
       if not @explore(puzzle, schedule, heading.opposite(), next_last) { return false }
     }
 
@@ -103,10 +165,21 @@ fn Search.explore(
 }
 
 // Returns false if sinking this pad has doomed the path. It can only hurt the pads nearest to it.
-fn Search.can_leave(self, pond: Pond, sunk: Pad, edit last: Pad?) -> Bool {
+fn Search.can_leave(self, puzzle: Puzzle, sunk: Pad, edit last: Pad?) -> Bool {
+  proved require is_route(puzzle, @path), has_sunk(puzzle, @afloat, @path)
+  claim every order: List<Pad> {
+    if completes(puzzle, @path, order) and ends_on(order, old last) {
+      result and ends_on(order, last)
+    }
+  }
+
   for heading in Heading.all {
-    pad = pond.landing(@afloat, sunk, heading) else continue
-    if not @can_still_visit(pond, pad, edit last) { return false }
+    invariant every order: List<Pad> {
+      if completes(puzzle, @path, order) and ends_on(order, old last) { ends_on(order, last) }
+    }
+
+    pad = puzzle.pond.landing(@afloat, sunk, heading) else continue
+    if not @can_still_visit(puzzle, pad, edit last) { return false }
   }
 
   true
@@ -114,16 +187,33 @@ fn Search.can_leave(self, pond: Pond, sunk: Pad, edit last: Pad?) -> Bool {
 
 // The frog can't leave a pad the way that it came. So a pad with company in only one heading has to
 // be the last, and two such pads doom the path.
-fn Search.can_still_visit(self, pond: Pond, pad: Pad, edit last: Pad?) -> Bool {
+fn Search.can_still_visit(self, puzzle: Puzzle, pad: Pad, edit last: Pad?) -> Bool {
+  proved require is_route(puzzle, @path), has_sunk(puzzle, @afloat, @path)
+  proved require pad < @afloat.size and @afloat[pad]
+  claim every order: List<Pad> {
+    if completes(puzzle, @path, order) and ends_on(order, old last) {
+      result and ends_on(order, last)
+    }
+  }
+
   if pad == @path[@path.size - 1] { return true }
 
-  var ways = 0
-  for heading in Heading.all {
-    if pond.landing(@afloat, pad, heading) is not none { ways += 1 }
+  ways = ways_from(puzzle.pond, @afloat, pad)
+  prove every order: List<Pad> {
+    if completes(puzzle, @path, order) { ways >= 1 and (ways >= 2 or ends_on(order, pad)) }
+  } by {
+    pad_has_company(puzzle, @afloat, @path, order, pad)
   }
 
   if ways >= 2 { return true }
   if ways == 0 or (last else pad) != pad { return false }
   last = pad
   true
+}
+
+// Counts the headings in which some pad is afloat.
+fn ways_from(pond: Pond, afloat: [Bool], pad: Pad) -> Int {
+  require pad < pond.cells.size, afloat.size == pond.cells.size
+
+  Heading.all.count(heading => pond.landing(afloat, pad, heading) is not none)
 }

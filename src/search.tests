@@ -1,6 +1,4 @@
 import ./model
-import ./pond { Cell, Pond }
-import ./puzzle { Clue }
 
 const no_limits = Limits { orders: Int.max_value(), jumps: Int.max_value() }
 
