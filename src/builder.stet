@@ -5,7 +5,7 @@
 // A pad that's put in the gap of a later jump will have sunk by then, which makes a crossing.
 import random { Rng }
 import ./clues { Trimmed }
-import ./contest { Contest }
+import ./contest { Contest, suits }
 import ./level { Level }
 import ./pond { Cell, Heading, Pond }
 import ./puzzle { Clue, Puzzle }
@@ -49,6 +49,8 @@ const pads_in_all = 2_000
 
 // Builds many routes, and returns the best puzzle. Returns none if no route suited the plan.
 pub fn make(plan: Plan, seed: u64, effort: Int) -> Trimmed? {
+  claim if result is some(made) { suits(made.solved, plan.level) }
+
   var rng = random.new(seed), contest = Contest(plan.level)
   var detours = Budget(jumps_per_detour), checks = Budget(effort * jumps_per_puzzle)
   for _ in 0..(effort * pads_in_all).ceil_div(plan.pads) {

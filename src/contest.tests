@@ -4,7 +4,7 @@ import ./verdict { Budget }
 fn entry(text: Str) -> Trimmed {
   var budget = Budget(1000)
   :one(solved) = verdict.judge(notation.parse_puzzle(text), edit budget) else panic("a bad sample")
-  Trimmed { solved, doubtful_clues: 0 }
+  clues.trim(solved, edit budget)
 }
 
 fn winner(level: Level, texts: [Str]) -> Text? {

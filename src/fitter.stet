@@ -1,7 +1,7 @@
 // Fits a route to a shape that the user has drawn.
 import random { Rng }
 import ./clues { Trimmed }
-import ./contest { Contest }
+import ./contest { Contest, suits }
 import ./drawing { Shape }
 import ./level { Level }
 import ./pond { Heading, Pad, Pond }
@@ -23,6 +23,8 @@ const routes_in_all = 200
 const orders_per_search = 500
 
 pub fn fit(shape: Shape, level: Level, seed: u64, effort: Int) -> Outcome {
+  claim if result is :fitted(made) { suits(made.solved, level) and has_shape(made, shape) }
+
   pond = shape.pond
   if not is_in_one_piece(pond) { return :in_pieces }
 
@@ -32,6 +34,10 @@ pub fn fit(shape: Shape, level: Level, seed: u64, effort: Int) -> Outcome {
 
   var bare = Puzzle { pond, start: starts[0] }, routes = 0
   while routes < effort * routes_in_all and budget.spent < effort * jumps_in_all {
+    invariant contest.level == level and bare.pond == pond
+    invariant every start in starts { (shape.start else start) == start }
+    invariant if contest.best is some(best) { has_shape(best, shape) }
+
     if starts.is_empty() {
       return if has_route { :too_few_crossings } else { :no_route }
     }
@@ -51,8 +57,15 @@ pub fn fit(shape: Shape, level: Level, seed: u64, effort: Int) -> Outcome {
   if contest.best is some(best) { :fitted(best) } else { :gave_up }
 }
 
+spec fn has_shape(made: Trimmed, shape: Shape) -> Bool {
+  puzzle = made.solved.puzzle
+  puzzle.pond.cells == shape.pond.cells and (shape.start else puzzle.start) == puzzle.start
+}
+
 // Reveals just enough numbers to rule out every other order.
 fn pin_down(pond: Pond, order: [Pad], edit rng: Rng, edit budget: Budget) -> Trimmed {
+  claim result.solved.puzzle.pond == pond and result.solved.puzzle.start == order[0]
+
   var all_numbers = List.filled_by(order.size - 1, at => Clue { step: at + 1, pad: order[at + 1] })
   rng.shuffle(edit all_numbers)
   revealed = Puzzle { pond, start: order[0], clues: all_numbers }

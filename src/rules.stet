@@ -4,11 +4,12 @@ import ./pond { Cell, Pad }
 import ./puzzle { Puzzle }
 
 pub spec fn solves(puzzle: Puzzle, order: [Pad]) -> Bool {
+  clears_pond(puzzle, order) and every clue in puzzle.clues { order[clue.step] == clue.pad }
+}
+
+pub spec fn clears_pond(puzzle: Puzzle, order: [Pad]) -> Bool {
   count = puzzle.pond.cells.size
-  order.size == count
-    and is_route(puzzle, order)
-    and (every pad in 0..count { order.has(pad) })
-    and every clue in puzzle.clues { order[clue.step] == clue.pad }
+  order.size == count and is_route(puzzle, order) and every pad in 0..count { order.has(pad) }
 }
 
 // Whether the frog can get this far from the marked start.

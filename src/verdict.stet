@@ -1,11 +1,16 @@
 // Decides whether a puzzle has exactly one order.
 import ./pond { Pad }
 import ./puzzle { Puzzle }
+import ./rules { solves }
 import ./search { Findings, Limits }
 
 // A puzzle, and the only order that solves it. Only `judge` can make one, and all that the program
 // offers as a puzzle is one of these.
 pub type Solved { pub readonly puzzle: Puzzle, pub readonly order: List<Pad> }
+  claim solves(@puzzle, @order)
+  claim every other: List<Pad> {
+    if solves(@puzzle, other) { other == @order }
+  }
 
 pub type Verdict = one(Solved) | several(List<Pad>, List<Pad>) | impossible | undecided
 
@@ -22,6 +27,15 @@ pub fn Budget.search(edit self, puzzle: Puzzle, max_orders: Int, seed: u64 = 0) 
 }
 
 pub fn judge(take puzzle: Puzzle, edit budget: Budget) -> Verdict {
+  claim if result is :one(solved) { solved.puzzle == old puzzle }
+  claim if result is :several(first, second) {
+    first != second and solves(old puzzle, first) and solves(old puzzle, second)
+  }
+
+  claim if result is :impossible {
+    every order: List<Pad> { not solves(old puzzle, order) }
+  }
+
   findings = budget.search(puzzle, 2)
   match findings.orders {
     [first, second, ..] => :several(first, second)
