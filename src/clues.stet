@@ -33,8 +33,6 @@ pub fn trim(solved: Solved, edit budget: Budget) -> Trimmed {
 
   var best = solved, doubtful_clues = 0
   for index in reverse 0..solved.puzzle.clues.size {
-    invariant best.puzzle.pond == solved.puzzle.pond and best.puzzle.start == solved.puzzle.start
-    invariant doubtful_clues >= 0 and index <= best.puzzle.clues.size
     invariant if doubtful_clues == 0 {
       every later in index..best.puzzle.clues.size { is_needed(best, best.puzzle.clues[later]) }
     }

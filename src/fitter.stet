@@ -34,7 +34,6 @@ pub fn fit(shape: Shape, level: Level, seed: u64, effort: Int) -> Outcome {
 
   var bare = Puzzle { pond, start: starts[0] }, routes = 0
   while routes < effort * routes_in_all and budget.spent < effort * jumps_in_all {
-    invariant contest.level == level and bare.pond == pond
     invariant every start in starts { (shape.start else start) == start }
     invariant if contest.best is some(best) { has_shape(best, shape) }
 

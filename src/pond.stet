@@ -101,8 +101,6 @@ fn nearest(cells: [Cell], from: Cell, heading: Heading) -> Pad? {
 
   var best: Pad? = none
   for pad, cell in cells {
-    invariant is_nearest(cells[..pad], from, heading, best)
-
     if from.heading_to(cell) != heading { continue }
     if best is some(rival) and cell.heading_to(cells[rival]) != heading { continue }
     best = pad

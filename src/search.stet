@@ -119,8 +119,6 @@ fn Search.explore(
   first = @rng.below(4)
   for turn in 0..4 {
     invariant @path == path and @afloat == afloat
-    invariant are_solutions(puzzle, @orders)
-    invariant every order in old @orders { @orders.has(order) }
     invariant every order in @orders {
       (old @orders).has(order)
         or (begins(order, path) and was_tried(puzzle, order, step, first, turn))

@@ -64,7 +64,6 @@ proof fn full_route_visits_all(puzzle: Puzzle, path: [Pad]) {
   require is_route(puzzle, path), path.size == puzzle.pond.cells.size
   claim every pad in 0..path.size { path.has(pad) }
 
-  route_has_no_repeats(puzzle, path)
   pigeonhole_in_range(path, pad => pad, 0, path.size)
 }
 
@@ -102,11 +101,7 @@ proof fn found_jump_is_legal(
 
   cells = puzzle.pond.cells
   longer = path + [next]
-  prove every step in 1..path.size { rules.is_legal_jump(cells, longer, step) } by {
-    prove rules.is_legal_jump(cells, path, step)
-  }
-
-  prove rules.is_legal_jump(cells, longer, path.size)
+  prove every step in 1..path.size { rules.is_legal_jump(cells, longer, step) }
 }
 
 // The frog comes to a pad from one that's afloat now, and leaves in another heading for a second.
@@ -118,9 +113,7 @@ proof fn pad_has_company(puzzle: Puzzle, afloat: [Bool], path: [Pad], order: [Pa
   cells = puzzle.pond.cells
   route_has_no_repeats(puzzle, order)
   step = order.find(pad) else return
-  prove step >= path.size
   prove rules.is_legal_jump(cells, order, step)
-  prove afloat[order[step - 1]]
   back = cells[pad].heading_to(cells[order[step - 1]])
   prove back is some(way) and puzzle.pond.landing(afloat, pad, way) is not none
   if step + 1 < order.size {
