@@ -6,6 +6,8 @@
 import random { Rng }
 import ./clues { Trimmed }
 import ./contest { Contest, suits }
+import ./drawing { Shape }
+import ./fitter
 import ./level { Level }
 import ./pond { Cell, Heading, Pond }
 import ./puzzle { Clue, Puzzle }
@@ -49,6 +51,7 @@ const pads_in_all = 2_000
 
 // Builds many routes, and returns the best puzzle. Returns none if no route suited the plan.
 pub fn make(plan: Plan, seed: u64, effort: Int) -> Trimmed? {
+  require plan.pads.ceil_div(plan.width) <= plan.height
   claim if result is some(made) { suits(made.solved, plan.level) }
 
   var rng = random.new(seed), contest = Contest(plan.level)
@@ -60,7 +63,22 @@ pub fn make(plan: Plan, seed: u64, effort: Int) -> Trimmed? {
     contest.enter(clues.trim(solved, edit checks))
   }
 
+  if contest.best is none and is_crowded(plan) {
+    :fitted(made) = fitter.fit(scattered(plan, edit rng), plan.level, seed, effort) else return none
+    return made
+  }
+
   contest.best
+}
+
+// With pads in over half of the cells, a growing route tends to box itself in. But nearly any shape
+// that's so full has a route.
+fn is_crowded(plan: Plan) -> Bool { (2 * plan.pads).ceil_div(plan.width) > plan.height }
+
+fn scattered(plan: Plan, edit rng: Rng) -> Shape {
+  cells =
+    List.filled_by(plan.width * plan.height, at => Cell { x: at % plan.width, y: at / plan.width })
+  Shape { pond: Pond(pond.moved_to_corner(rng.sample(cells, plan.pads))), start: none }
 }
 
 // Returns none if the route keeps getting boxed in.

@@ -43,3 +43,10 @@ test "the hardest level gets its crossings, with few numbers" {
   made = make(Plan { level: :expert, pads: 36, width: 10, height: 10 }, 1, 1) else panic("none")
   expect made.solved.puzzle.clues.size <= 2 and made.solved.crossings() >= 9
 }
+
+test "a pond with no room to spare still gets a puzzle" {
+  made = make(Plan { level: :medium, pads: 25, width: 5, height: 5 }, 1, 1) else panic("none")
+  pond = made.solved.puzzle.pond
+  expect (pond.pad_count(), pond.width(), pond.height()) == (25, 5, 5)
+  expect model.is_tight(made.solved.puzzle, made.solved.order)
+}
