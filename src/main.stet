@@ -68,14 +68,13 @@ fn fresh_seed() -> u64 { u64(Random.below(1_000_000_000)) }
 fn make(options: Make, effort: Int) -> Sheet {
   pads: Int = options.pads else options.level.pads
   (width, height) = builder.pond_size(pads, options.width, options.height)
-  if pads.ceil_div(width) > height {
-    fail Failure.bad_input("{pads} pads don't fit in {width} by {height} cells")
-  }
+  room = "a pond of {width} by {height}"
+  if pads.ceil_div(width) > height { fail Failure.bad_input("{pads} pads don't fit in {room}") }
 
   seed = options.seed else fresh_seed()
   made = builder.make(Plan { level: options.level, pads, width, height }, seed, effort)
     else fail Failure.gave_up(
-      "found no {options.level.name} route of {pads} pads in {width} by {height} cells"
+      "found no {options.level.name} route of {pads.with_noun("pad", "pads")} in {room}. Try an easier --level or a higher --effort"
     )
 
   present(made, "{options.level.name}, seed {seed}")
@@ -91,11 +90,14 @@ fn fit(file: cli.FileOrDash, options: Fit, effort: Int) -> Sheet {
   match fitter.fit(shape, level, seed, effort) {
     :fitted(made) => present(made, "{level.name}, seed {seed}")
     :in_pieces => fail Failure.no_puzzle("the drawing is in pieces that share no row or column")
+    :no_route if shape.start is not none =>
+      fail Failure.no_puzzle("no route from S visits every pad")
     :no_route => fail Failure.no_puzzle("no route visits every pad of this drawing")
     :too_few_crossings => fail Failure.no_puzzle(
       "no route of this drawing crosses sunken pads often enough to be {level.name}. Try an easier --level"
     )
-    :gave_up => fail Failure.gave_up("found no {level.name} route for this drawing")
+    :gave_up =>
+      fail Failure.gave_up("found no {level.name} route for this drawing. Try a higher --effort")
   }
 }
 
@@ -137,7 +139,7 @@ fn solve(file: cli.FileOrDash, effort: Int) -> Sheet {
       fail Failure.no_puzzle("more than one order works, and these are two of them")
     }
     :impossible => fail Failure.no_puzzle("no order works")
-    :undecided => fail Failure.gave_up("there are too many orders to try")
+    :undecided => fail Failure.gave_up("there are too many orders to search. Try a higher --effort")
   }
 }
 
@@ -182,7 +184,7 @@ fn main() -> u8 {
     return match failure {
       Failure(:no_puzzle(message)) => report(1, message)
       Failure(:bad_input(message)) => report(2, message)
-      Failure(:gave_up(message)) => report(3, "gave up: {message}. A higher --effort may help")
+      Failure(:gave_up(message)) => report(3, "gave up: {message}")
       io.Error(error) => io.report(2, "frog: {error}")
     }
   }

@@ -73,13 +73,13 @@ test "the seed that's reported makes the same puzzle again" with scenarios {
 test "make refuses what it can't build" with scenarios {
   with_tool(() => {
     expect run_command("make --width 3 --height 5")
-      == refusal(2, "16 pads don't fit in 3 by 5 cells")
+      == refusal(2, "16 pads don't fit in a pond of 3 by 5")
     expect run_command("make --pads 0").exit_code == 2
 
     // In a single row, the frog can never cross a sunken pad.
     expect run_command("make --pads 4 --height 1") == refusal(
       3,
-      "gave up: found no medium route of 4 pads in 10 by 1 cells. A higher --effort may help",
+      "gave up: found no medium route of 4 pads in a pond of 10 by 1. Try an easier --level or a higher --effort",
     )
   })
 }
@@ -98,7 +98,8 @@ test "fit says why a drawing can't be used" with scenarios {
     expect run_command("fit -", input: "") == refusal(2, "the drawing has no pads")
     expect run_command("fit -", input: "#.\n.#")
       == refusal(1, "the drawing is in pieces that share no row or column")
-    expect run_command("fit -", input: "#S#")
+    expect run_command("fit -", input: "#S#") == refusal(1, "no route from S visits every pad")
+    expect run_command("fit -", input: ".#.\n###\n.#.")
       == refusal(1, "no route visits every pad of this drawing")
     expect run_command("fit - -l hard", input: "###") == refusal(
       1,
