@@ -1,0 +1,48 @@
+#!/bin/sh
+# Runs the built program, $PROGRAM, at sizes that are too slow for the other tests.
+set -eu
+
+shapes=$(dirname "$0")/../shapes
+
+fail() {
+  echo "$1"
+  exit 1
+}
+
+# Runs a command that makes a puzzle of $1 pads, and checks what it prints and draws.
+check_puzzle() {
+  pads=$1
+  shift
+  "$PROGRAM" "$@" --seed 1 --puzzle puzzle.svg --key key.svg > puzzle.txt 2> summary
+  "$PROGRAM" solve puzzle.txt > answer.txt
+
+  seq 1 "$pads" > all_numbers
+  grep -o '[0-9][0-9]*' answer.txt | sort -n | diff all_numbers - || fail "$*: a faulty answer"
+  [ "$(grep -c '#pad' puzzle.svg)" = "$pads" ] || fail "$*: the picture has the wrong pads"
+  [ "$(grep -c '^<path.*marker-end' key.svg)" = $((pads - 1)) ] || fail "$*: the key lacks jumps"
+}
+
+check_puzzle 10 make --level easy
+check_puzzle 36 make --level expert
+grep -q '^<path.*dasharray' key.svg || fail "an expert key has no crossing"
+check_puzzle 200 make --level hard --pads 200
+
+for shape in "$shapes"/*.txt; do
+  check_puzzle "$(($(tr -cd '#' < "$shape" | wc -c)))" fit "$shape"
+  tr -s '0-9o' '#' < puzzle.txt | tr -d ' ' | diff "$shape" - || fail "$shape wasn't kept"
+done
+
+# This is too thick to search in full, and the program has to admit that.
+yes '###############' | head -n 15 > square.txt
+check_puzzle 225 fit square.txt
+grep -q 'may not be needed' summary || fail "no warning that some numbers are doubtful"
+
+# The search can't try every way round the large piece, so it mustn't claim to know the answer.
+{
+  echo '1 o o o o o o o o o'
+  yes 'o o o o o o o o o o' | head -n 9
+  yes '. . . . . . . . . . o o' | head -n 2
+} > pieces.txt
+code=0
+"$PROGRAM" solve pieces.txt 2> message || code=$?
+[ "$code" = 3 ] && grep -q 'gave up' message || fail "expected solve to give up, but got $code"
