@@ -1,8 +1,9 @@
 # Notes
 
 ## Open questions about the spec
-- **How many numbers are "a few"?** A thick drawing has so many orders that it can need a quarter of
-  its numbers. We look for the route that needs the fewest, and don't refuse the drawing.
+- **How many numbers are "a few"?** A thick drawing has so many orders that it can need many. A full
+  square needs about 4 of 36, or 20 of 100. We keep the best of many routes, and don't refuse
+  the drawing.
 - **Which puzzles are "harder", and how many jumps across sunk pads do they need?** We take it to be
   every level above easy, and ask for a share of the jumps that grows with the level.
 
@@ -18,3 +19,14 @@
 6. A puzzle that's fitted to my drawing has exactly the pads that I drew.
 7. The puzzle's picture gives away nothing but the start and the revealed numbers, and the key shows
    every number and every jump.
+
+## Other rules
+- The frog's first jump may go in any direction. The start isn't counted as a revealed number.
+- Of the puzzles tried, the one with the fewest revealed numbers wins, and then the one with the most
+  forks. At the easy level, having few jumps across sunken pads comes before forks.
+- `--width` and `--height` are upper limits. `make` closes up empty rows and columns, except in a
+  pond that's too crowded to build backward in, where it scatters the pads and fits a route to them.
+- Water around a drawing or a puzzle is dropped, and water inside it is kept.
+- A drawing that can't reach its level is refused, and never passed off as that level.
+- A picture replaces an existing file, unless that's the input or the other picture. None is saved
+  for a puzzle that doesn't have exactly one order.
