@@ -6,12 +6,11 @@ import ./verdict { Budget, Solved }
 
 pub type Trimmed {
   pub readonly solved: Solved,
-  // How many clues were kept because a search gave up. Each of the others is known to be needed.
-  pub readonly doubtful_clues: Size,
+  // The clues that were kept because a search gave up. Each of the others is known to be needed.
+  pub readonly doubtful: List<Clue>,
 }
-  claim if @doubtful_clues == 0 {
-    every clue in @solved.puzzle.clues { is_needed(@solved, clue) }
-  }
+  claim every clue in @solved.puzzle.clues { @doubtful.has(clue) or is_needed(@solved, clue) }
+  claim every clue in @doubtful { @solved.puzzle.clues.has(clue) }
 
 // Whether a different order would work if this number were hidden.
 spec fn is_needed(solved: Solved, hidden: Clue) -> Bool {
@@ -30,20 +29,23 @@ spec fn solves_apart_from(puzzle: Puzzle, hidden: Clue, order: [Pad]) -> Bool {
 pub fn trim(solved: Solved, edit budget: Budget) -> Trimmed {
   claim result.solved.puzzle.pond == solved.puzzle.pond
   claim result.solved.puzzle.start == solved.puzzle.start
+  claim result.solved.order == solved.order
 
-  var best = solved, doubtful_clues = 0
+  var best = solved, doubtful = List<Clue>()
   for index in reverse 0..solved.puzzle.clues.size {
-    invariant if doubtful_clues == 0 {
-      every later in index..best.puzzle.clues.size { is_needed(best, best.puzzle.clues[later]) }
+    invariant every later in index..best.puzzle.clues.size {
+      doubtful.has(best.puzzle.clues[later]) or is_needed(best, best.puzzle.clues[later])
     }
+
+    invariant every clue in doubtful { best.puzzle.clues[index..].has(clue) }
 
     match verdict.judge(best.puzzle.without_clue(index), edit budget) {
       :one(leaner) => best = leaner
       :several(_, _) => {}
-      :undecided => doubtful_clues += 1
+      :undecided => doubtful.push(best.puzzle.clues[index])
       :impossible => panic("an order still works when a number is hidden")
     }
   }
 
-  Trimmed { solved: best, doubtful_clues }
+  Trimmed { solved: best, doubtful }
 }

@@ -20,11 +20,25 @@ test "trimming keeps the order, and only the numbers that it needs" (bits: u16, 
   order = orders[pick % orders.size]
   var budget = Budget(1_000_000)
   trimmed = trim(revealed(pond, order), edit budget)
-  expect trimmed.doubtful_clues == 0 and model.is_tight(trimmed.solved.puzzle, order)
+  expect trimmed.doubtful.is_empty() and model.is_tight(trimmed.solved.puzzle, order)
 }
 
 test "a number stays, and is counted as doubtful, if the search gives up" {
   var budget = Budget(1)
   trimmed = trim(revealed(Pond(model.cells_of(0x33)), [0, 1, 3, 2]), edit budget)
-  expect trimmed.solved.puzzle.clues.size == 3 and trimmed.doubtful_clues == 3
+  expect trimmed.solved.puzzle.clues.size == 3 and trimmed.doubtful.size == 3
+}
+
+test "however soon the search gives up, a number that isn't doubtful is needed" (
+  pick: u16,
+  jumps: u8,
+) {
+  pond = Pond(model.cells_of(0xfff))
+  orders = model.all_orders(Puzzle { pond, start: 0 })
+  var budget = Budget(jumps)
+  trimmed = trim(revealed(pond, orders[pick % orders.size]), edit budget)
+  puzzle = trimmed.solved.puzzle
+  for index, clue in puzzle.clues {
+    expect trimmed.doubtful.has(clue) or model.all_orders(puzzle.without_clue(index)).size > 1
+  }
 }

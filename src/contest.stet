@@ -33,7 +33,7 @@ pub fn Contest.enter(edit self, take entry: Trimmed) {
 // puzzle should give the reader choices to make.
 fn rank(entry: Trimmed, level: Level) -> (Int, Int, Int, Int) {
   unwanted_crossings = if level.wants_crossings() { 0 } else { entry.solved.crossings() }
-  (entry.solved.puzzle.clues.size, entry.doubtful_clues, unwanted_crossings, -forks(entry.solved))
+  (entry.solved.puzzle.clues.size, entry.doubtful.size, unwanted_crossings, -forks(entry.solved))
 }
 
 // Counts the pads on the route from which the frog could make more than one jump.

@@ -30,7 +30,7 @@ test "a shape gets a sound puzzle if it has one, and the true reason if not" (
   match fit(shape, level, seed, 1) {
     :fitted(made) => {
       expect made.solved.puzzle.pond.cells == pond.cells and suitable.has(made.solved.order)
-      expect made.doubtful_clues == 0 and model.is_tight(made.solved.puzzle, made.solved.order)
+      expect made.doubtful.is_empty() and model.is_tight(made.solved.puzzle, made.solved.order)
     }
     :in_pieces | :no_route => expect orders.is_empty()
     :too_few_crossings => expect suitable.is_empty() and not orders.is_empty()

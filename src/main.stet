@@ -113,9 +113,9 @@ fn present(made: Trimmed, caption: Str) -> Sheet {
   ]
 
   io.print_error("{caption}: {facts.join(", ")}")
-  if made.doubtful_clues > 0 {
+  if made.doubtful.size > 0 {
     io.print_error(
-      "{made.doubtful_clues} of the numbers may not be needed. A higher --effort may tell."
+      "{made.doubtful.size} of the numbers may not be needed. A higher --effort may tell."
     )
   }
 
