@@ -31,6 +31,9 @@ pub fn trim(solved: Solved, edit budget: Budget) -> Trimmed {
   claim result.solved.puzzle.start == solved.puzzle.start
   claim result.solved.order == solved.order
 
+  // Each doubt took a whole search, so calling every number doubtful is no way out.
+  claim budget.spent - old budget.spent >= result.doubtful.size * budget.per_search
+
   var best = solved, doubtful = List<Clue>()
   for index in reverse 0..solved.puzzle.clues.size {
     invariant every later in index..best.puzzle.clues.size {
@@ -38,6 +41,7 @@ pub fn trim(solved: Solved, edit budget: Budget) -> Trimmed {
     }
 
     invariant every clue in doubtful { best.puzzle.clues[index..].has(clue) }
+    invariant budget.spent - old budget.spent >= doubtful.size * budget.per_search
 
     match verdict.judge(best.puzzle.without_clue(index), edit budget) {
       :one(leaner) => best = leaner

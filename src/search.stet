@@ -25,6 +25,13 @@ pub fn find_orders(puzzle: Puzzle, limits: Limits, seed: u64 = 0) -> Findings {
     }
   }
 
+  // It never stops early.
+  claim result.is_complete
+    or result.orders.size >= limits.orders
+    or result.jumps_tried >= limits.jumps
+
+  claim result.jumps_tried >= 0
+
   var search = Search {
     afloat: List.filled(puzzle.pond.pad_count(), true),
     path: [puzzle.start],
@@ -94,6 +101,8 @@ fn Search.explore(
   claim are_solutions(puzzle, @orders)
   claim every order in old @orders { @orders.has(order) }
   claim every order in @orders { (old @orders).has(order) or begins(order, old @path) }
+  claim @limits == old @limits and @jumps_tried >= old @jumps_tried
+  claim result or @orders.size >= @limits.orders or @jumps_tried >= @limits.jumps
   claim if result { @path == old @path and @afloat == old @afloat }
   claim if result {
     every order: List<Pad> {

@@ -16,7 +16,7 @@ pub type Verdict = one(Solved) | several(List<Pad>, List<Pad>) | impossible | un
 
 // Work is counted in jumps tried and not in seconds, so that a seed gives the same puzzle on any
 // machine.
-pub type Budget { per_search: Int, pub readonly spent: Int = 0 }
+pub type Budget { pub readonly per_search: Int, pub readonly spent: Int = 0 }
 
 pub fn Budget.new(per_search: Int) -> Budget { Budget { per_search } }
 
@@ -35,6 +35,10 @@ pub fn judge(take puzzle: Puzzle, edit budget: Budget) -> Verdict {
   claim if result is :impossible {
     every order: List<Pad> { not solves(old puzzle, order) }
   }
+
+  // It only gives up once it has tried all the jumps that it's allowed.
+  claim if result is :undecided { budget.spent >= old budget.spent + budget.per_search }
+  claim budget.spent >= old budget.spent and budget.per_search == old budget.per_search
 
   findings = budget.search(puzzle, 2)
   match findings.orders {
