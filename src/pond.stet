@@ -177,6 +177,10 @@ pub fn Pond.crossings(self, order: [Pad]) -> Int {
 
 // Returns the number that this order gives each pad, counting from 1.
 pub fn Pond.numbers_of(self, order: [Pad]) -> List<Int?> {
+  require every pad in order { pad < @cells.size }
+  claim result.size == @cells.size and rules.agrees_with(result, order)
+  claim every pad in order { result[pad] is not none }
+
   var numbers = List<Int?>.filled(@pad_count(), none)
   for step, pad in order { numbers[pad] = step + 1 }
   numbers

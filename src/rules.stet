@@ -7,6 +7,13 @@ pub spec fn solves(puzzle: Puzzle, order: [Pad]) -> Bool {
   clears_pond(puzzle, order) and every clue in puzzle.clues { order[clue.step] == clue.pad }
 }
 
+// Whether the order agrees with the number that the reader sees on each pad, if there is one.
+pub spec fn agrees_with(numbers: [Int?], order: [Pad]) -> Bool {
+  every pad in 0..numbers.size {
+    if numbers[pad] is some(number) { 1 <= number <= order.size and order[number - 1] == pad }
+  }
+}
+
 pub spec fn clears_pond(puzzle: Puzzle, order: [Pad]) -> Bool {
   count = puzzle.pond.cells.size
   order.size == count and is_route(puzzle, order) and every pad in 0..count { order.has(pad) }

@@ -1,7 +1,7 @@
 // Decides whether a puzzle has exactly one order.
 import ./pond { Pad }
 import ./puzzle { Puzzle }
-import ./rules { solves }
+import ./rules { agrees_with, clears_pond, solves }
 import ./search { Findings, Limits }
 
 // A puzzle, and the only order that solves it. Only `judge` can make one, and all that the program
@@ -11,6 +11,15 @@ pub type Solved { pub readonly puzzle: Puzzle, pub readonly order: List<Pad> }
   claim every other: List<Pad> {
     if solves(@puzzle, other) { other == @order }
   }
+
+// The reader has the numbers on the pads to go by, and not the list of clues. They mark the start,
+// and leave the answer as the only order.
+pub proof fn numbers_leave_one_order(solved: Solved, order: [Pad]) {
+  claim solved.puzzle.numbers()[solved.puzzle.start] == 1
+  claim if clears_pond(solved.puzzle, order) {
+    agrees_with(solved.puzzle.numbers(), order) == (order == solved.order)
+  }
+}
 
 pub type Verdict = one(Solved) | several(List<Pad>, List<Pad>) | impossible | undecided
 
