@@ -58,6 +58,10 @@ pub fn cells_of(bits: u16) -> List<Cell> {
   cells
 }
 
+pub fn full_rectangle(width: Size, height: Size) -> List<Cell> {
+  List.filled_by(width * height, at => Cell { x: at % width, y: at / width })
+}
+
 // Whether this is the only order, and another would work if any one number were hidden.
 pub fn is_tight(puzzle: Puzzle, order: [Size]) -> Bool {
   orders = all_orders(puzzle)

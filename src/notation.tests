@@ -1,4 +1,5 @@
 import ./model
+import ./reader
 
 test "a puzzle is read without the water around it" {
   puzzle = parse_puzzle("\n. . .\r\n.  o 3\n. . . 1\n")
@@ -31,6 +32,25 @@ test "a puzzle reads back as it was written" (bits: u16, start: u8, step: u8, pa
   read_back = parse_puzzle(puzzle_text(puzzle))
   expect read_back.pond.cells == cells
   expect read_back.start == puzzle.start and read_back.clues == puzzle.clues
+}
+
+fn expect_printed_in_full(cells: [Cell], seed: u64) {
+  (puzzle, view) = reader.scrambled(cells, seed)
+  text = puzzle_text(puzzle)
+  expect reader.view_of_text(text) == view
+  expect text.lines().all(line => line.size == text.lines()[0].size)
+
+  read_back = parse_puzzle(text)
+  expect read_back.pond.cells == cells and read_back.start == puzzle.start
+  expect read_back.clues.sorted_by(clue => clue.step) == puzzle.clues
+}
+
+test "any number of revealed numbers are printed, and read back" (bits: u16, seed: u64) {
+  expect_printed_in_full(pond.moved_to_corner(model.cells_of(bits | 0x8660)), seed)
+}
+
+test "so are numbers of three digits" {
+  expect_printed_in_full(model.full_rectangle(12, 10), u64(each(0..5)))
 }
 
 test "no text makes the reader panic" (text: Text) {

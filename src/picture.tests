@@ -1,6 +1,7 @@
 import ./model
 import ./notation
 import ./puzzle { Clue }
+import ./reader
 import ./verdict { Budget }
 
 fn between(text: Str, before: Str, after: Str) -> Text? {
@@ -23,6 +24,17 @@ test "the puzzle shows each pad, the frog and the revealed numbers" {
   svg = puzzle_svg(notation.parse_puzzle("o . 1\no . 2"), "a <caption>")
   expect drawn_pads(svg) == ["0 0", "168 0: 1", "0 84", "168 84: 2"]
   expect svg.count("#frog") == 1 and svg.contains("a &lt;caption&gt;")
+}
+
+test "the puzzle shows any number of revealed numbers, and no others" (bits: u16, seed: u64) {
+  (puzzle, view) = reader.scrambled(model.cells_of(bits | 0x8661), seed)
+  expect reader.view_of_picture(puzzle_svg(puzzle, "")) == view
+}
+
+test "so it does with numbers of four digits" {
+  (puzzle, view) = reader.scrambled(model.full_rectangle(35, 30), 1)
+  expect view.any((_, shown) => (shown else 0) >= 1000)
+  expect reader.view_of_picture(puzzle_svg(puzzle, "")) == view
 }
 
 test "the order in which pads are listed leaves no trace" (bits: u16) {
