@@ -14,10 +14,68 @@ pub fn Mistake.message(self) -> Text {
   }
 }
 
+// Beyond the drawing's edges, it's all water.
+spec fn symbol_at(lines: [Str], x: Int, y: Int) -> u8 {
+  if 0 <= y < lines.size and 0 <= x < lines[y].size { lines[y].bytes[x] } else { '.' }
+}
+
+spec fn is_pad_at(lines: [Str], x: Int, y: Int) -> Bool {
+  symbol_at(lines, x, y) is '#' | 'o' | 'S'
+}
+
+// Whether these are exactly the pads and the start that were drawn, counting from `corner`.
+spec fn is_drawn_in(lines: [Str], corner: Cell, cells: [Cell], start: Pad?) -> Bool {
+  are_drawn(lines, corner, cells, start)
+    and every y in 0..lines.size { has_pads_of_row(lines, corner, cells, y, lines[y].size) }
+}
+
+spec fn are_drawn(lines: [Str], corner: Cell, cells: [Cell], start: Pad?) -> Bool {
+  (if start is some(pad) { pad < cells.size }) and every pad, cell in cells {
+    is_pad_at(lines, corner.x + cell.x, corner.y + cell.y)
+      and (start == pad) == (symbol_at(lines, corner.x + cell.x, corner.y + cell.y) == 'S')
+  }
+}
+
+spec fn has_pads_of_row(lines: [Str], corner: Cell, cells: [Cell], y: Int, columns: Int) -> Bool {
+  every x in 0..columns {
+    if is_pad_at(lines, x, y) {
+      any cell in cells { corner.x + cell.x == x and corner.y + cell.y == y }
+    }
+  }
+}
+
+const origin = Cell { x: 0, y: 0 }
+
 pub fn parse_shape(text: Str) -> Shape {
+  claim if succeeds {
+    any corner: Cell {
+      is_drawn_in(text.lines(), corner, result.pond.cells, result.start)
+    }
+  }
+
+  (cells, start) = read_pads(text.lines())
+  if cells.is_empty() { fail Mistake.no_pads }
+  moved = pond.moved_to_corner(cells)
+  prove every corner: Cell {
+    if pond.is_slid_from(cells, corner, moved) { is_drawn_in(text.lines(), corner, moved, start) }
+  }
+
+  Shape { pond: Pond(moved), start }
+}
+
+fn read_pads(lines: [Str]) -> (List<Cell>, Pad?) {
+  claim if succeeds { is_drawn_in(lines, origin, result.0, result.1) }
+
   var cells = List<Cell>(), start: Pad? = none
-  for y, line in text.lines() {
+  for y, line in lines {
+    invariant are_drawn(lines, origin, cells, start)
+    invariant every row in 0..y { has_pads_of_row(lines, origin, cells, row, lines[row].size) }
+
     for x, symbol in line.bytes {
+      invariant are_drawn(lines, origin, cells, start)
+      invariant every row in 0..y { has_pads_of_row(lines, origin, cells, row, lines[row].size) }
+      invariant has_pads_of_row(lines, origin, cells, y, x)
+
       if symbol is '.' | ' ' { continue }
       if symbol is not '#' | 'o' | 'S' { fail Mistake.unknown_symbol(y + 1, x + 1) }
       if symbol == 'S' {
@@ -29,8 +87,7 @@ pub fn parse_shape(text: Str) -> Shape {
     }
   }
 
-  if cells.is_empty() { fail Mistake.no_pads }
-  Shape { pond: Pond(pond.moved_to_corner(cells)), start }
+  (cells, start)
 }
 
 test "a drawing is read without the water around it" {

@@ -36,9 +36,22 @@ pub fn Cell.is_between(self, from: Cell, to: Cell) -> Bool {
 
 // Slides the cells until they touch row 0 and column 0.
 pub fn moved_to_corner(cells: [Cell]) -> List<Cell> {
+  claim result.size == cells.size
+  claim every cell in result { cell.x >= 0 and cell.y >= 0 }
+  claim cells.is_empty() or any corner: Cell { is_slid_from(cells, corner, result) }
+
   left = cells.map(cell => cell.x).min() else return []
   top = cells.map(cell => cell.y).min() else return []
-  cells.map(cell => Cell { x: cell.x - left, y: cell.y - top })
+  moved = cells.map(cell => Cell { x: cell.x - left, y: cell.y - top })
+  prove is_slid_from(cells, Cell { x: left, y: top }, moved)
+  moved
+}
+
+// Whether the cells have all slid by the same amount, which takes `corner` to row 0 and column 0.
+pub spec fn is_slid_from(cells: [Cell], corner: Cell, moved: [Cell]) -> Bool {
+  moved.size == cells.size and every at in 0..cells.size {
+    moved[at].x == cells[at].x - corner.x and moved[at].y == cells[at].y - corner.y
+  }
 }
 
 pub type Pond {
