@@ -44,6 +44,21 @@ spec fn has_pads_of_row(lines: [Str], corner: Cell, cells: [Cell], y: Int, colum
   }
 }
 
+spec fn has_mistake(lines: [Str], mistake: Mistake) -> Bool {
+  match mistake {
+    :unknown_symbol(line_number, column) =>
+      symbol_at(lines, column - 1, line_number - 1) is not '#' | 'o' | 'S' | '.' | ' '
+    :several_starts => any one: Cell {
+      any other: Cell {
+        one != other and is_start_at(lines, one) and is_start_at(lines, other)
+      }
+    }
+    :no_pads => every cell: Cell { not is_pad_at(lines, cell.x, cell.y) }
+  }
+}
+
+spec fn is_start_at(lines: [Str], cell: Cell) -> Bool { symbol_at(lines, cell.x, cell.y) == 'S' }
+
 const origin = Cell { x: 0, y: 0 }
 
 pub fn parse_shape(text: Str) -> Shape {
@@ -52,6 +67,9 @@ pub fn parse_shape(text: Str) -> Shape {
       is_drawn_in(text.lines(), corner, result.pond.cells, result.start)
     }
   }
+
+  // A drawing is only refused for a mistake that it has.
+  claim if fails Mistake(mistake) { has_mistake(text.lines(), mistake) }
 
   (cells, start) = read_pads(text.lines())
   if cells.is_empty() { fail Mistake.no_pads }
@@ -65,13 +83,16 @@ pub fn parse_shape(text: Str) -> Shape {
 
 fn read_pads(lines: [Str]) -> (List<Cell>, Pad?) {
   claim if succeeds { is_drawn_in(lines, origin, result.0, result.1) }
+  claim if fails Mistake(mistake) { has_mistake(lines, mistake) }
 
   var cells = List<Cell>(), start: Pad? = none
   for y, line in lines {
+    invariant every cell in cells { cell.y < y }
     invariant are_drawn(lines, origin, cells, start)
     invariant every row in 0..y { has_pads_of_row(lines, origin, cells, row, lines[row].size) }
 
     for x, symbol in line.bytes {
+      invariant every cell in cells { cell.y < y or (cell.y == y and cell.x < x) }
       invariant are_drawn(lines, origin, cells, start)
       invariant every row in 0..y { has_pads_of_row(lines, origin, cells, row, lines[row].size) }
       invariant has_pads_of_row(lines, origin, cells, y, x)
@@ -79,6 +100,12 @@ fn read_pads(lines: [Str]) -> (List<Cell>, Pad?) {
       if symbol is '.' | ' ' { continue }
       if symbol is not '#' | 'o' | 'S' { fail Mistake.unknown_symbol(y + 1, x + 1) }
       if symbol == 'S' {
+        prove if start is some(pad) {
+          cells[pad] != Cell { x, y }
+            and is_start_at(lines, cells[pad])
+            and is_start_at(lines, Cell { x, y })
+        }
+
         if start is not none { fail Mistake.several_starts }
         start = cells.size
       }
