@@ -17,6 +17,14 @@ import ./verdict { Budget }
 pub data Plan { level: Level, pads: Int, width: Int, height: Int }
   where pads >= 1, width >= 1, height >= 1
 
+spec fn Plan.has_room_for(self, cell: Cell) -> Bool {
+  0 <= cell.x < @width and 0 <= cell.y < @height
+}
+
+pub spec fn Plan.is_met_by(self, pond: Pond) -> Bool {
+  pond.cells.size == @pads and every cell in pond.cells { @has_room_for(cell) }
+}
+
 // Chooses the sides that weren't given, so that a little over a third of the cells have pads.
 pub fn pond_size(pads: Int, width: Int?, height: Int?) -> (Int, Int) {
   area = pads * 8 / 3
@@ -53,10 +61,13 @@ const pads_in_all = 2_000
 pub fn make(plan: Plan, seed: u64, effort: Int) -> Trimmed? {
   require plan.pads.ceil_div(plan.width) <= plan.height
   claim if result is some(made) { suits(made.solved, plan.level) }
+  claim if result is some(made) { plan.is_met_by(made.solved.puzzle.pond) }
 
   var rng = random.new(seed), contest = Contest(plan.level)
   var detours = Budget(jumps_per_detour), checks = Budget(effort * jumps_per_puzzle)
   for _ in 0..(effort * pads_in_all).ceil_div(plan.pads) {
+    invariant if contest.best is some(best) { plan.is_met_by(best.solved.puzzle.pond) }
+
     if detours.spent + checks.spent > effort * jumps_in_all { break }
     puzzle = build(plan, edit rng, edit detours) else continue
     :one(solved) = verdict.judge(puzzle, edit checks) else continue
@@ -76,6 +87,9 @@ pub fn make(plan: Plan, seed: u64, effort: Int) -> Trimmed? {
 fn is_crowded(plan: Plan) -> Bool { (2 * plan.pads).ceil_div(plan.width) > plan.height }
 
 fn scattered(plan: Plan, edit rng: Rng) -> Shape {
+  proved require plan.pads.ceil_div(plan.width) <= plan.height
+  claim plan.is_met_by(result.pond)
+
   cells =
     List.filled_by(plan.width * plan.height, at => Cell { x: at % plan.width, y: at / plan.width })
   Shape { pond: Pond(pond.moved_to_corner(rng.sample(cells, plan.pads))), start: none }
@@ -83,11 +97,15 @@ fn scattered(plan: Plan, edit rng: Rng) -> Shape {
 
 // Returns none if the route keeps getting boxed in.
 fn build(plan: Plan, edit rng: Rng, edit budget: Budget) -> Puzzle? {
+  claim if result is some(puzzle) { plan.is_met_by(puzzle.pond) }
+
   var stops: List<Stop> = [
     Stop { cell: Cell { x: rng.below(plan.width), y: rng.below(plan.height) } },
   ]
   var most_stops = 1, setbacks = 0
   while stops.size < plan.pads {
+    invariant stops.size <= plan.pads and every stop in stops { plan.has_room_for(stop.cell) }
+
     timely = takeoffs(stops, plan).filter(cell => keeps_pace(stops, cell, plan))
     cells = by_appeal(timely, stops, plan, edit rng)
     if first_safe_cell(stops, cells, edit budget) is some(cell) {
@@ -113,6 +131,8 @@ fn build(plan: Plan, edit rng: Rng, edit budget: Budget) -> Puzzle? {
 
 // Returns the empty cells from which the frog could jump to the route's first pad and carry on.
 fn takeoffs(stops: [Stop], plan: Plan) -> List<Cell> {
+  claim every cell in result { plan.has_room_for(cell) }
+
   first = stops[stops.size - 1].cell
   var cells = List<Cell>()
   for heading in Heading.all {
@@ -139,6 +159,8 @@ fn keeps_pace(stops: [Stop], cell: Cell, plan: Plan) -> Bool {
 
 // Shuffles the cells, so that those with more appeal tend to come first.
 fn by_appeal(take cells: List<Cell>, stops: [Stop], plan: Plan, edit rng: Rng) -> List<Cell> {
+  claim every cell in result { (old cells).has(cell) }
+
   var weights = cells.map(cell => appeal(cell, stops, plan)), shuffled = List<Cell>()
   while rng.weighted(weights) is some(index) {
     shuffled.push(cells.swap_remove(index))
@@ -183,6 +205,8 @@ fn new_crossings(stops: [Stop], cell: Cell) -> Int {
 
 // Returns the first of these cells from which the route would still have only one order.
 fn first_safe_cell(stops: [Stop], cells: [Cell], edit budget: Budget) -> Cell? {
+  claim if result is some(cell) { cells.has(cell) }
+
   for cell in cells {
     if is_first_jump_forced(puzzle_of(copy stops + [Stop { cell }]), edit budget) { return cell }
   }
@@ -214,10 +238,23 @@ fn puzzle_of(stops: [Stop]) -> Puzzle {
 
 // Closes up the rows and columns that have no pads, which changes no jump.
 fn without_empty_lines(stops: [Stop]) -> List<Stop> {
+  proved require every stop in stops { stop.cell.x >= 0 and stop.cell.y >= 0 }
+  claim result.size == stops.size and every at, stop in result {
+    0 <= stop.cell.x <= stops[at].cell.x and 0 <= stop.cell.y <= stops[at].cell.y
+  }
+
   columns = Set.of(stops.map(stop => stop.cell.x))
   rows = Set.of(stops.map(stop => stop.cell.y))
   stops.map(stop => {
-    cell = Cell { x: columns.count(x => x < stop.cell.x), y: rows.count(y => y < stop.cell.y) }
+    cell = Cell { x: lines_before(columns, stop.cell.x), y: lines_before(rows, stop.cell.y) }
     Stop { ..stop, cell }
   })
+}
+
+fn lines_before(lines: Set<Int>, line: Int) -> Int {
+  proved require line >= 0, every other in lines { other >= 0 }
+  claim 0 <= result <= line
+
+  proof pigeonhole_in_range(lines.keys().filter(other => other < line), other => other, 0, line)
+  lines.count(other => other < line)
 }

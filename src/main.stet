@@ -65,7 +65,21 @@ fn read_text(file: cli.FileOrDash) -> Text {
 
 fn fresh_seed() -> u64 { u64(Random.below(1_000_000_000)) }
 
+spec fn is_as_asked(solved: Solved, options: Make) -> Bool {
+  cells = solved.puzzle.pond.cells
+  contest.suits(solved, options.level)
+    and cells.size == (if options.pads is some(pads) { Int(pads) } else { options.level.pads })
+    and (if options.width is some(width) {
+      every cell in cells { 0 <= cell.x < width }
+    })
+    and (if options.height is some(height) {
+      every cell in cells { 0 <= cell.y < height }
+    })
+}
+
 fn make(options: Make, effort: Int) -> Sheet {
+  claim if succeeds { is_as_asked(result.solved, options) }
+
   pads: Int = options.pads else options.level.pads
   (width, height) = builder.pond_size(pads, options.width, options.height)
   room = "a pond of {width} by {height}"

@@ -64,6 +64,24 @@ test "a crowded pond reveals only the numbers that it needs" with scenarios {
   })
 }
 
+test "make finds a puzzle within the sides that are given" with scenarios {
+  (options, pads, columns, rows) = each(
+    ("--pads 1", 1, 1, 1),
+    ("--pads 7 --width 1", 7, 1, 7),
+    ("--pads 7 --width 2", 7, 2, 7),
+    ("--pads 7 --height 2", 7, 7, 2),
+    ("--pads 9 --width 5 --height 2", 9, 5, 2),
+    ("--pads 3 --width 4294967295 --height 4294967295", 3, 3, 3),
+  )
+
+  with_tool(() => {
+    result = run_command("make -l easy -s 1 {options}")
+    view = reader.view_of_text(result.stdout)
+    expect view.size == pads and view.all((cell, _) => cell.x < columns and cell.y < rows)
+    _ = expect_sound(result.stdout)
+  })
+}
+
 test "the seed that's reported makes the same puzzle again" with scenarios {
   with_tool(() => {
     first = run_command("make -l easy")

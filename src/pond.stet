@@ -38,6 +38,7 @@ pub fn Cell.is_between(self, from: Cell, to: Cell) -> Bool {
 pub fn moved_to_corner(cells: [Cell]) -> List<Cell> {
   claim result.size == cells.size
   claim every cell in result { cell.x >= 0 and cell.y >= 0 }
+  claim cells.is_empty() or (result.any(cell => cell.x == 0) and result.any(cell => cell.y == 0))
   claim cells.is_empty() or any corner: Cell { is_slid_from(cells, corner, result) }
 
   left = cells.map(cell => cell.x).min() else return []
