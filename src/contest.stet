@@ -1,23 +1,14 @@
 // Keeps the best of the puzzles that have been tried for a level.
 import ./clues { Trimmed }
-import ./level { Level }
+import ./level { Level, has_its_share }
 import ./pond { Heading }
-import ./rules
 import ./verdict { Solved }
 
 pub type Contest { pub readonly level: Level, pub readonly best: Trimmed? = none }
   claim if @best is some(best) { suits(best.solved, @level) }
 
-// Whether enough of the jumps cross sunken pads.
 pub spec fn suits(solved: Solved, level: Level) -> Bool {
-  crossings = rules.crossings(solved.puzzle.pond.cells, solved.order)
-  jumps = solved.order.size - 1
-  match level {
-    :easy => true
-    :medium => crossings >= 1 and 100 * crossings >= 15 * jumps
-    :hard => crossings >= 1 and 5 * crossings >= jumps
-    :expert => crossings >= 1 and 4 * crossings >= jumps
-  }
+  has_its_share(solved.puzzle.pond.cells, solved.order, level)
 }
 
 pub fn Contest.new(level: Level) -> Contest { Contest { level } }

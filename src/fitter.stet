@@ -3,9 +3,10 @@ import random { Rng }
 import ./clues { Trimmed }
 import ./contest { Contest, suits }
 import ./drawing { Shape }
-import ./level { Level }
+import ./level { Level, has_its_share }
 import ./pond { Heading, Pad, Pond }
 import ./puzzle { Clue, Puzzle }
+import ./rules { clears_pond }
 import ./verdict { Budget }
 
 pub type Outcome =
@@ -24,18 +25,39 @@ const orders_per_search = 500
 
 pub fn fit(shape: Shape, level: Level, seed: u64, effort: Int) -> Outcome {
   claim if result is :fitted(made) { suits(made.solved, level) and has_shape(made, shape) }
+  claim if result is :no_route {
+    every order: List<Pad> { not clears_shape(shape, order) }
+  }
+
+  claim if result is :too_few_crossings {
+    (any order: List<Pad> { clears_shape(shape, order) }) and every order: List<Pad> {
+      if clears_shape(shape, order) { not has_its_share(shape.pond.cells, order, level) }
+    }
+  }
 
   pond = shape.pond
   if not is_in_one_piece(pond) { return :in_pieces }
 
   var rng = random.new(seed), budget = Budget(effort * jumps_per_search), contest = Contest(level)
   var starts = List<Pad>.filled_by(pond.pad_count(), pad => pad), has_route = false
+  prove every pad in 0..starts.size { starts[pad] == pad and starts.has(pad) }
   if shape.start is some(start) { starts = [start] }
 
   var bare = Puzzle { pond, start: starts[0] }, routes = 0
   while routes < effort * routes_in_all and budget.spent < effort * jumps_in_all {
     invariant every start in starts { (shape.start else start) == start }
     invariant if contest.best is some(best) { has_shape(best, shape) }
+    invariant bare.pond == pond and bare.clues.is_empty()
+    invariant if has_route {
+      any order: List<Pad> { clears_shape(shape, order) }
+    }
+
+    // A start is only dropped once all of its orders have been seen.
+    invariant every order: List<Pad> {
+      if clears_shape(shape, order) and not starts.has(order[0]) {
+        has_route and not has_its_share(pond.cells, order, level)
+      }
+    }
 
     if starts.is_empty() {
       return if has_route { :too_few_crossings } else { :no_route }
@@ -45,7 +67,7 @@ pub fn fit(shape: Shape, level: Level, seed: u64, effort: Int) -> Outcome {
     bare.start = starts[index]
     findings = budget.search(bare, orders_per_search, rng.next())
     if not findings.orders.is_empty() { has_route = true }
-    if rng.choice(findings.orders.filter(order => level.accepts(pond, order))) is some(order) {
+    if rng.choice(suitable_orders(findings.orders, pond, level)) is some(order) {
       contest.enter(pin_down(pond, order, edit rng, edit budget))
       routes += 1
     } else if findings.is_complete {
@@ -56,9 +78,24 @@ pub fn fit(shape: Shape, level: Level, seed: u64, effort: Int) -> Outcome {
   if contest.best is some(best) { :fitted(best) } else { :gave_up }
 }
 
+// Whether the frog can visit every pad in this order, from the marked start if there is one.
+spec fn clears_shape(shape: Shape, order: [Pad]) -> Bool {
+  order.first() is some(start)
+    and start < shape.pond.cells.size
+    and (shape.start else start) == start
+    and clears_pond(Puzzle { pond: shape.pond, start }, order)
+}
+
 spec fn has_shape(made: Trimmed, shape: Shape) -> Bool {
   puzzle = made.solved.puzzle
   puzzle.pond.cells == shape.pond.cells and (shape.start else puzzle.start) == puzzle.start
+}
+
+fn suitable_orders(orders: [List<Pad>], pond: Pond, level: Level) -> List<List<Pad>> {
+  claim every order in result { orders.has(order) }
+  claim result.is_empty() == every order in orders { not has_its_share(pond.cells, order, level) }
+
+  orders.filter(order => level.accepts(pond, order))
 }
 
 // Reveals just enough numbers to rule out every other order.

@@ -1,5 +1,6 @@
 // How hard a puzzle is meant to be.
-import ./pond { Pad, Pond }
+import ./pond { Cell, Pad, Pond }
+import ./rules
 
 // `pads` is the size of a new puzzle. At least `crossing_percent` of its jumps cross a sunken pad.
 pub table Level | pads: Int | crossing_percent: Int {
@@ -16,7 +17,21 @@ pub fn Level.crossings_needed(self, pad_count: Size) -> Int {
 
 pub fn Level.wants_crossings(self) -> Bool { @crossing_percent > 0 }
 
+// Whether enough of the jumps cross sunken pads.
+pub spec fn has_its_share(cells: [Cell], order: [Pad], level: Level) -> Bool {
+  crossings = rules.crossings(cells, order)
+  jumps = order.size - 1
+  match level {
+    :easy => true
+    :medium => crossings >= 1 and 100 * crossings >= 15 * jumps
+    :hard => crossings >= 1 and 5 * crossings >= jumps
+    :expert => crossings >= 1 and 4 * crossings >= jumps
+  }
+}
+
 pub fn Level.accepts(self, pond: Pond, order: [Pad]) -> Bool {
+  claim result == has_its_share(pond.cells, order, self)
+
   pond.crossings(order) >= @crossings_needed(order.size)
 }
 
