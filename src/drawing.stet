@@ -2,7 +2,7 @@
 import ./pond { Cell, Pad, Pond }
 
 // If `start` is none, the frog may start anywhere.
-pub data Shape { pond: Pond, start: Pad? }
+pub data Shape { pond: Pond, start: Pad? } where (start else 0) < pond.cells.size
 
 pub type Mistake = unknown_symbol(line_number: Int, column: Int) | several_starts | no_pads
 

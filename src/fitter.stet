@@ -4,7 +4,8 @@ import ./clues { Trimmed }
 import ./contest { Contest, suits }
 import ./drawing { Shape }
 import ./level { Level, has_its_share }
-import ./pond { Heading, Pad, Pond }
+import ./pieces
+import ./pond { Pad, Pond }
 import ./puzzle { Clue, Puzzle }
 import ./rules { clears_pond }
 import ./verdict { Budget }
@@ -25,7 +26,8 @@ const orders_per_search = 500
 
 pub fn fit(shape: Shape, level: Level, seed: u64, effort: Int) -> Outcome {
   claim if result is :fitted(made) { suits(made.solved, level) and has_shape(made, shape) }
-  claim if result is :no_route {
+  claim if result is :in_pieces { pieces.is_split(shape.pond.cells) }
+  claim if result is :in_pieces | :no_route {
     every order: List<Pad> { not clears_shape(shape, order) }
   }
 
@@ -36,7 +38,15 @@ pub fn fit(shape: Shape, level: Level, seed: u64, effort: Int) -> Outcome {
   }
 
   pond = shape.pond
-  if not is_in_one_piece(pond) { return :in_pieces }
+  if not pieces.is_in_one_piece(pond) {
+    prove every order: List<Pad> { not clears_shape(shape, order) } by {
+      if order.first() is some(start) and start < pond.cells.size {
+        pieces.split_pond_has_no_route(Puzzle { pond, start }, order)
+      }
+    }
+
+    return :in_pieces
+  }
 
   var rng = random.new(seed), budget = Budget(effort * jumps_per_search), contest = Contest(level)
   var starts = List<Pad>.filled_by(pond.pad_count(), pad => pad), has_route = false
@@ -110,20 +120,4 @@ fn pin_down(pond: Pond, order: [Pad], edit rng: Rng, edit budget: Budget) -> Tri
   }
 
   clues.trim(solved, edit budget)
-}
-
-// The search would take too long to find this out, since it would try every way round one piece.
-fn is_in_one_piece(pond: Pond) -> Bool {
-  afloat = List.filled(pond.pad_count(), true)
-  var reached = Set.of([Pad(0)]), waiting: List<Pad> = [0]
-  while waiting.pop() is some(pad) {
-    for heading in Heading.all {
-      next = pond.landing(afloat, pad, heading) else continue
-      if reached.has(next) { continue }
-      reached.add(next)
-      waiting.push(next)
-    }
-  }
-
-  reached.size == pond.pad_count()
 }
