@@ -197,6 +197,38 @@ test "the saved picture shows the puzzle that was printed" with scenarios {
   })
 }
 
+test "both pictures are of the puzzle that was printed, and the key solves it" with scenarios {
+  (command, input) = each(
+    ("make -l easy -s 3", ""),
+    ("make -l hard -s 2", ""),
+    ("make --pads 12 --width 4 --height 3 -s 1", ""),
+    ("fit - -s 1", ".##\nS##\n.#."),
+    ("fit - -l expert -s 1", "####\n".repeat(4)),
+    ("fit - -l easy -s 1", "##.##.##\n".repeat(2)),
+  )
+
+  with_tool(() => {
+    result = run_command("{command} -p p.svg -k k.svg", input: input)
+    printed = reader.view_of_text(result.stdout)
+    expect result.exit_code == 0
+    expect read_file("p.svg") is some(sheet) and reader.view_of_picture(sheet) == printed
+    reader.expect_key_to(printed, read_file("k.svg") else panic("no key"))
+  })
+}
+
+test "solve draws the puzzle that it read, and the order that it printed" with scenarios {
+  with_tool(() => {
+    puzzle = "1 o o\n2 o o\no o 9"
+    result = run_command("solve - -p p.svg -k k.svg", input: puzzle)
+    expect result.exit_code == 0
+    expect read_file("p.svg") is some(sheet)
+      and reader.view_of_picture(sheet) == reader.view_of_text(puzzle)
+    key = read_file("k.svg") else panic("no key")
+    expect reader.view_of_picture(key) == reader.view_of_text(result.stdout)
+    reader.expect_key_to(reader.view_of_text(puzzle), key)
+  })
+}
+
 test "a picture isn't saved over the input, or for a faulty puzzle" with scenarios {
   with_tool(() => {
     expect run_command("solve square.txt -p ./square.txt")

@@ -1,5 +1,6 @@
 // Reads the program's text and pictures back as a reader would, with none of the program's parsers.
 import random
+import ./model
 import ./pond { Cell, Pond }
 import ./puzzle { Clue, Puzzle }
 
@@ -36,6 +37,54 @@ pub fn view_of_picture(svg: Str) -> View {
   }
 
   view
+}
+
+data Point { x: Int, y: Int }
+data DrawnArrow { points: List<Point>, is_dashed: Bool }
+
+fn arrows_of(svg: Str) -> List<DrawnArrow> {
+  svg.lines()
+    .filter(line => line.starts_with("<path") and line.contains("marker-end"))
+    .map(line => {
+      path = between(line, "d='", "'") else panic("an arrow has no path")
+      points = path.words().map(word => {
+        [x, y] = word.trim_chars(commands).split(',').list() else panic("a bad point")
+        Point { x: number(x), y: number(y) }
+      })
+
+      DrawnArrow { points, is_dashed: line.contains("dash") }
+    })
+}
+
+const commands = ascii_set("MLQ")
+
+fn cell_near(point: Point) -> Cell {
+  Cell { x: (point.x + 42).floor_div(84), y: (point.y + 42).floor_div(84) }
+}
+
+// Expects the key to number the puzzle's pads in an order that solves it, and to show each jump.
+pub fn expect_key_to(puzzle: View, svg: Str) {
+  key = view_of_picture(svg)
+  expect key.size == puzzle.size
+  for cell, shown in puzzle {
+    expect key.has(cell) and (shown is none or key[cell] == shown)
+  }
+
+  route = key.keys().sorted_by(cell => key[cell] else 0)
+  for step, cell in route { expect key[cell] == step + 1 }
+  order = List<Size>.filled_by(route.size, step => step)
+  clues = order.map(step => Clue { step, pad: step })
+  expect model.all_orders(Puzzle { pond: Pond(route), start: 0, clues }) == [order]
+
+  jumps = arrows_of(svg).map(arrow => {
+    (cell_near(arrow.points[0]), cell_near(arrow.points[arrow.points.size - 1]), arrow.is_dashed)
+  })
+
+  expect jumps.size == route.size - 1
+  for step in 1..route.size {
+    is_crossing = model.crossings(route, order[..step + 1]) > model.crossings(route, order[..step])
+    expect jumps.has((route[step - 1], route[step], is_crossing))
+  }
 }
 
 // Numbers the pads at random and reveals from none to all of them. Returns that puzzle, and what

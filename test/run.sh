@@ -9,6 +9,10 @@ fail() {
   exit 1
 }
 
+# These list the pads in reading order, each as its number or an o.
+printed_pads() { grep -oE '[0-9]+|o' "$1"; }
+drawn_pads() { grep '#pad' "$1" | sed -E 's|.*>([0-9]+)</text>.*|\1|; s|^<.*|o|'; }
+
 # Runs a command that makes a puzzle of $1 pads, and checks what it prints and draws.
 check_puzzle() {
   pads=$1
@@ -20,6 +24,8 @@ check_puzzle() {
   grep -o '[0-9][0-9]*' answer.txt | sort -n | diff all_numbers - || fail "$*: a faulty answer"
   [ "$(grep -c '#pad' puzzle.svg)" = "$pads" ] || fail "$*: the picture has the wrong pads"
   [ "$(grep -c '^<path.*marker-end' key.svg)" = $((pads - 1)) ] || fail "$*: the key lacks jumps"
+  [ "$(drawn_pads puzzle.svg)" = "$(printed_pads puzzle.txt)" ] || fail "$*: another puzzle is drawn"
+  [ "$(drawn_pads key.svg)" = "$(printed_pads answer.txt)" ] || fail "$*: the key isn't the answer"
 }
 
 check_puzzle 10 make --level easy
