@@ -28,5 +28,7 @@
   pond that's too crowded to build backward in, where it scatters the pads and fits a route to them.
 - Water around a drawing or a puzzle is dropped, and water inside it is kept.
 - A drawing that can't reach its level is refused, and never passed off as that level.
+- No arrow in the key hides another or runs over a pad. Where many crossings pass one spot, the key's
+  pads are drawn further apart than the puzzle's, to give each its own lane.
 - A picture replaces an existing file, unless that's the input or the other picture. None is saved
   for a puzzle that doesn't have exactly one order.

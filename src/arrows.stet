@@ -3,24 +3,40 @@
 import ./pond { Cell, Heading }
 import ./verdict { Solved }
 
-pub const cell_size = 84
+// There's room for three lanes between two rows of cells of this size.
+pub const usual_cell_size = 84
 
-// These are distances from the jump's own line. Pads have a radius of 26, so each is clear of them.
-const lanes = [42, -42, 35, -35, 49, -49]
+// A lane keeps this far from the middle of any row or column. Pads have a radius of 26.
+pub const clearance = 35
+const lane_gap = 7
 
-// `lane` is 0 for a straight jump, and positive to the frog's right.
-pub data Arrow { from: Cell, to: Cell, heading: Heading, lane: Int }
+data Point { x: Int, y: Int }
 
-pub fn lay_out(solved: Solved) -> List<Arrow> {
+// `from` and `to` are the middles of pads. `lane` is a distance from the line between them, which
+// is 0 for a straight jump, and positive to the frog's right.
+pub data Arrow { from: Point, to: Point, heading: Heading, lane: Int }
+
+pub data Layout { cell_size: Int, arrows: List<Arrow> }
+
+// Any number of crossings can pass one spot, so the pads move apart until each has its own lane.
+pub fn lay_out(solved: Solved) -> Layout {
+  var cell_size = usual_cell_size
+  loop {
+    if arrows_at(solved, cell_size) is some(arrows) { return Layout { cell_size, arrows } }
+    cell_size += cell_size / usual_cell_size * lane_gap
+  }
+}
+
+// Returns none if some crossing finds no free lane.
+fn arrows_at(solved: Solved, cell_size: Int) -> List<Arrow>? {
   pond = solved.puzzle.pond
+  choices = lanes(cell_size)
   var arrows = List<Arrow>()
   for step in 1..solved.order.size {
     (from, to) = (solved.order[step - 1], solved.order[step])
-    heading = pond.cells[from].heading_to(pond.cells[to]) else panic("a jump follows a line")
-    var arrow = Arrow { from: pond.cells[from], to: pond.cells[to], heading, lane: 0 }
+    var arrow = straight_arrow(pond.cells[from], pond.cells[to], cell_size)
     if pond.has_pad_between(from, to) {
-      arrow.lane =
-        lanes.min_by(lane => clutter(Arrow { ..arrow, lane }, arrows)) else panic("there are lanes")
+      arrow.lane = try choices.first_where(lane => is_clear(Arrow { ..arrow, lane }, arrows))
     }
 
     arrows.push(arrow)
@@ -29,22 +45,36 @@ pub fn lay_out(solved: Solved) -> List<Arrow> {
   arrows
 }
 
-// An arrow shouldn't hide another, or begin at the head of the one before and so seem to have two.
-fn clutter(arrow: Arrow, earlier: [Arrow]) -> (Int, Bool) {
+fn straight_arrow(from: Cell, to: Cell, cell_size: Int) -> Arrow {
+  Arrow {
+    from: Point { x: from.x * cell_size, y: from.y * cell_size },
+    to: Point { x: to.x * cell_size, y: to.y * cell_size },
+    heading: from.heading_to(to) else panic("a jump follows a line"),
+    lane: 0,
+  }
+}
+
+// Lists the lanes on both sides of a jump. Those that are half of a usual cell away look best.
+fn lanes(cell_size: Int) -> List<Int> {
+  var all = List<Int>()
+  for distance in clearance..=cell_size - clearance by lane_gap { all += [distance, -distance] }
+  all.sorted_by(lane => (lane.abs() - usual_cell_size / 2).abs())
+}
+
+// An arrow mustn't hide another, or begin at the head of the one before and so seem to have two.
+fn is_clear(arrow: Arrow, earlier: [Arrow]) -> Bool {
   touches_last = earlier.last() is some(last)
     and last.point(last.length() - 1, last.lane.sign()) == arrow.point(1, arrow.lane.sign())
 
-  (earlier.count(other => arrow.overlaps(other)), touches_last)
+  not touches_last and not earlier.any(other => arrow.overlaps(other))
 }
 
-fn Arrow.length(self) -> Int {
-  ((@to.x - @from.x).abs() + (@to.y - @from.y).abs()) * cell_size
-}
+fn Arrow.length(self) -> Int { (@to.x - @from.x).abs() + (@to.y - @from.y).abs() }
 
 // Returns the point that's this far ahead of the takeoff, and this far to the frog's right.
 fn Arrow.point(self, ahead: Int, aside: Int) -> (Int, Int) {
-  x = @from.x * cell_size + ahead * @heading.dx - aside * @heading.dy
-  y = @from.y * cell_size + ahead * @heading.dy + aside * @heading.dx
+  x = @from.x + ahead * @heading.dx - aside * @heading.dy
+  y = @from.y + ahead * @heading.dy + aside * @heading.dx
   (x, y)
 }
 

@@ -1,6 +1,5 @@
 fn across(y: Int, from_x: Int, to_x: Int, lane: Int) -> Arrow {
-  heading: Heading = if from_x < to_x { :right } else { :left }
-  Arrow { from: Cell { x: from_x, y }, to: Cell { x: to_x, y }, heading, lane }
+  Arrow { ..straight_arrow(Cell { x: from_x, y }, Cell { x: to_x, y }, 84), lane }
 }
 
 test "arrows overlap if they share a stretch of a lane, even from different rows" {
@@ -12,7 +11,12 @@ test "arrows overlap if they share a stretch of a lane, even from different rows
 
 test "an arrow avoids leaving by the corner that the last one came in at" {
   arrival = across(0, 0, 2, 42)
-  departure = Arrow { from: arrival.to, to: Cell { x: 2, y: 2 }, heading: :down, lane: 42 }
-  expect clutter(departure, [arrival]) == (0, true)
-  expect clutter(Arrow { ..departure, lane: -42 }, [arrival]) == (0, false)
+  departure = Arrow { from: arrival.to, to: Point { x: 168, y: 168 }, heading: :down, lane: 42 }
+  expect not departure.overlaps(arrival) and not is_clear(departure, [arrival])
+  expect is_clear(Arrow { ..departure, lane: -42 }, [arrival])
+}
+
+test lanes {
+  84 => [42, -42, 35, -35, 49, -49]
+  91 => [42, -42, 35, -35, 49, -49, 56, -56]
 }

@@ -1,13 +1,13 @@
 // Draws a puzzle and its key as SVG sheets that can be printed.
 import markup
-import ./arrows { cell_size }
+import ./arrows { clearance, usual_cell_size }
 import ./pond { Cell, Pond }
 import ./puzzle { Puzzle }
 import ./verdict { Solved }
 
 // Sizes are in pixels.
 const margin = 28
-const shore = 16  // the water around the outermost cells
+const shore = 9  // the water beyond the outermost lanes
 const header_height = 96
 const line_height = 22
 const narrowest_sheet = 560
@@ -28,15 +28,17 @@ pub fn puzzle_svg(puzzle: Puzzle, caption: Str) -> Text {
     footer.push("<text y='{index * line_height}' text-anchor='middle'>{line}</text>\n")
   }
 
-  sheet(puzzle.pond, caption, pads(puzzle.pond, puzzle.numbers()), footer)
+  scene = pads(puzzle.pond, usual_cell_size, puzzle.numbers())
+  sheet(puzzle.pond, usual_cell_size, caption, scene, footer)
 }
 
 pub fn key_svg(solved: Solved, caption: Str) -> Text {
   pond = solved.puzzle.pond
-  var scene = pads(pond, pond.numbers_of(solved.order))
+  layout = arrows.lay_out(solved)
+  var scene = pads(pond, layout.cell_size, pond.numbers_of(solved.order))
 
   // The crossings go underneath, so that they don't cut through the other arrows' heads.
-  for jump in arrows.lay_out(solved).sorted_by(each => each.lane == 0) {
+  for jump in layout.arrows.sorted_by(each => each.lane == 0) {
     scene.add(arrow(jump.path(), jump.lane != 0))
   }
 
@@ -45,7 +47,7 @@ pub fn key_svg(solved: Solved, caption: Str) -> Text {
     footer.push(legend(1, true, "a jump across pads that have sunk"))
   }
 
-  sheet(pond, "Key: {caption}", scene, footer)
+  sheet(pond, layout.cell_size, "Key: {caption}", scene, footer)
 }
 
 // Crossings are dashed as well as orange, so that they stand out in black and white.
@@ -64,14 +66,14 @@ fn legend(line: Int, is_crossing: Bool, meaning: Str) -> Html {
 
 // `scene` is drawn with the middle of the top left cell at its origin. `footer` has a line in each
 // item, and its origin is below the middle of the pond.
-fn sheet(pond: Pond, caption: Str, scene: Html, footer: [Html]) -> Text {
-  pond_width = pond.width() * cell_size + 2 * shore
-  pond_height = pond.height() * cell_size + 2 * shore
+fn sheet(pond: Pond, cell_size: Int, caption: Str, scene: Html, footer: [Html]) -> Text {
+  inset = cell_size - clearance + shore
+  pond_width = (pond.width() - 1) * cell_size + 2 * inset
+  pond_height = (pond.height() - 1) * cell_size + 2 * inset
   width = max(pond_width + 2 * margin, narrowest_sheet)
   left = (width - pond_width) / 2
   footer_top = header_height + pond_height + margin + 6
   height = footer_top + footer.size * line_height + 6
-  inset = shore + cell_size / 2
   svg: Html = """
     <svg xmlns="http://www.w3.org/2000/svg" width="{width}" height="{height}" viewBox="0 0 {width} {height}" font-family="Georgia, 'DejaVu Serif', serif" fill="#1d3b2a">
     <title>The Frog Never Turns Back</title>
@@ -81,7 +83,7 @@ fn sheet(pond: Pond, caption: Str, scene: Html, footer: [Html]) -> Text {
     <text x="{width / 2}" y="77" text-anchor="middle" font-size="15" font-style="italic">{caption}</text>
     <rect x="{left}" y="{header_height}" width="{pond_width}" height="{pond_height}" rx="34" fill="#dff1f8" stroke="#8fc2d6" stroke-width="3"/>
     <g transform="translate({left + inset} {header_height + inset})" text-anchor="middle" font-family="Helvetica, Arial, sans-serif" font-weight="bold">
-    {guides(pond)}{scene}</g>
+    {guides(pond, cell_size)}{scene}</g>
     <g transform="translate({width / 2} {footer_top})" font-size="13">
     {footer}</g>
     </svg>
@@ -92,7 +94,7 @@ fn sheet(pond: Pond, caption: Str, scene: Html, footer: [Html]) -> Text {
 }
 
 // Faint lines lead the eye along each row and column.
-fn guides(pond: Pond) -> Html {
+fn guides(pond: Pond, cell_size: Int) -> Html {
   var path = ""
   right = (pond.width() - 1) * cell_size
   bottom = (pond.height() - 1) * cell_size
@@ -102,13 +104,13 @@ fn guides(pond: Pond) -> Html {
 }
 
 // The builder lists pads in the route's order, so they're sorted here to keep that out of the file.
-fn pads(pond: Pond, numbers: [Int?]) -> Html {
+fn pads(pond: Pond, cell_size: Int, numbers: [Int?]) -> Html {
   var in_rows = List.filled_by(pond.pad_count(), pad => pad)
   in_rows.sort_by(pad => (pond.cells[pad].y, pond.cells[pad].x))
-  Html.join(in_rows.map(pad => lily_pad(pond.cells[pad], numbers[pad])))
+  Html.join(in_rows.map(pad => lily_pad(pond.cells[pad], cell_size, numbers[pad])))
 }
 
-fn lily_pad(cell: Cell, number: Int?) -> Html {
+fn lily_pad(cell: Cell, cell_size: Int, number: Int?) -> Html {
   // The notches look haphazard, but depend only on the cell, so they hold no hint.
   angle =
     35 + 90 * ((cell.x * cell.x + 3 * cell.y + cell.x * cell.y) % 4) + 10 * ((cell.x + cell.y) % 3)

@@ -1,3 +1,4 @@
+import random
 import ./model
 import ./notation
 import ./puzzle { Clue }
@@ -40,10 +41,63 @@ test "the key numbers every pad, draws every jump, and dashes the crossings" (
   if orders.is_empty() { return }
 
   order = orders[pick % orders.size]
-  clues = List.filled_by(order.size, step => Clue { step, pad: order[step] })
-  var budget = Budget(100)
-  :one(solved) = verdict.judge(Puzzle { pond, start: 0, clues }, edit budget) else panic("no order")
-  var answer = reader.View()
-  for step, pad in order { answer[pond.cells[pad]] = step + 1 }
+  expect_key_shows(order.map(pad => pond.cells[pad]))
+}
+
+fn expect_key_shows(route: [Cell]) {
+  cells = pond.moved_to_corner(route)
+  clues = List.filled_by(route.size, step => Clue { step, pad: step })
+  var budget = Budget(1000), answer = reader.View()
+  for step, cell in cells { answer[cell] = step + 1 }
+  :one(solved) =
+    verdict.judge(Puzzle { pond: Pond(cells), start: 0, clues }, edit budget) else panic("no order")
   reader.expect_key_to(answer, key_svg(solved, ""))
+}
+
+// The frog hops about a full rectangle until it's stuck. The narrower that is, the more often it
+// passes the same pads.
+fn wandering(width: Int, height: Int, seed: u64) -> List<Cell> {
+  var rng = random.new(seed), route: List<Cell> = [Cell { x: width / 2, y: height / 2 }]
+  var back = (0, 0)
+  loop {
+    here = route[route.size - 1]
+    jumps = [(1, 0), (-1, 0), (0, 1), (0, -1)].filter(way => way != back).filter_map(((dx, dy)) => {
+      var cell = here
+      while route.has(cell) { cell = Cell { x: cell.x + dx, y: cell.y + dy } }
+      if 0 <= cell.x < width and 0 <= cell.y < height { (cell, (-dx, -dy)) } else { none }
+    })
+
+    (cell, way_back) = rng.choice(jumps) else return route
+    route.push(cell)
+    back = way_back
+  }
+}
+
+type Side = Int where 2 <= it <= 6
+
+test "no arrow hides another or runs over a pad, however the frog wanders" (
+  side: Side,
+  is_tall: Bool,
+  seed: u64,
+) {
+  length = 60 / side
+  expect_key_shows(
+    if is_tall { wandering(side, length, seed) } else { wandering(length, side, seed) }
+  )
+}
+
+test "nor when the frog spirals outward, and every crossing passes the middle" {
+  var route = List<Cell>()
+  for turn in 0..each(5, 6, 20) {
+    route += [
+      Cell { x: -turn, y: 0 },
+      Cell { x: turn + 1, y: 0 },
+      Cell { x: turn + 1, y: 1 },
+      Cell { x: -turn - 1, y: 1 },
+    ]
+  }
+
+  expect_key_shows(
+    if each(false, true) { route.map(cell => Cell { x: cell.y, y: cell.x }) } else { route }
+  )
 }
