@@ -57,8 +57,33 @@ data Sheet { solved: Solved, caption: Text }
 // This takes a few seconds.
 const jumps_to_solve = 50_000_000
 
-fn read_text(file: cli.FileOrDash) -> Text {
-  bytes = io.reader_or_stdin(file.path()).read_all()
+fn refuse_to_overwrite(input: io.Stat?, output: cli.File?, option: Str) {
+  if input is some(original)
+      and output is some(file)
+      and io.stat(file.path()) is some(existing)
+      and existing.is_same_file(original) {
+    fail Failure.bad_input("{option} would overwrite the input")
+  }
+}
+
+// Refuses a file that a picture would be saved over, even if it comes as standard input.
+fn read_input(file: cli.FileOrDash, options: Options) -> Text {
+  redirected = if file.path() is none { io.open_stdin() } else { none }
+  stat = if file.path() is some(path) {
+    io.stat(path)
+  } else {
+    redirected.map(opened => opened.stat())
+  }
+
+  refuse_to_overwrite(stat, options.puzzle, "--puzzle")
+  refuse_to_overwrite(stat, options.key, "--key")
+
+  bytes = if redirected is some(opened) {
+    opened.read_all()
+  } else {
+    io.reader_or_stdin(file.path()).read_all()
+  }
+
   text = bytes.utf8() else fail Failure.bad_input("{file.text()} isn't UTF-8 text")
   text.trim_prefix("\u{feff}")
 }
@@ -94,8 +119,8 @@ fn make(options: Make, effort: Int) -> Sheet {
   present(made, "{options.level.name}, seed {seed}")
 }
 
-fn fit(file: cli.FileOrDash, options: Fit, effort: Int) -> Sheet {
-  shape = drawing.parse_shape(read_text(file)) catch drawing.Mistake(mistake) {
+fn fit(text: Str, options: Fit, effort: Int) -> Sheet {
+  shape = drawing.parse_shape(text) catch drawing.Mistake(mistake) {
     fail Failure.bad_input(mistake.message())
   }
 
@@ -136,8 +161,8 @@ fn present(made: Trimmed, caption: Str) -> Sheet {
   Sheet { solved, caption: "{solved.order.size.with_noun("pad", "pads")}, {caption}" }
 }
 
-fn solve(file: cli.FileOrDash, effort: Int) -> Sheet {
-  puzzle = notation.parse_puzzle(read_text(file)) catch notation.Mistake(mistake) {
+fn solve(text: Str, effort: Int) -> Sheet {
+  puzzle = notation.parse_puzzle(text) catch notation.Mistake(mistake) {
     fail Failure.bad_input(mistake.message())
   }
 
@@ -157,35 +182,27 @@ fn solve(file: cli.FileOrDash, effort: Int) -> Sheet {
   }
 }
 
-fn refuse_same_file(first: Path?, second: Path?, message: Str) {
-  if first is some(one) and second is some(other) and io.is_same_file(one, other) {
-    fail Failure.bad_input(message)
-  }
-}
-
 fn save(path: Path, svg: Str) { io.save_or_print(path, add => add(svg)) }
 
 fn run(options: Options) {
-  puzzle_path = options.puzzle?.path()
-  key_path = options.key?.path()
-  if options.command is :fit(input, _) | :solve(input) {
-    refuse_same_file(input.path(), puzzle_path, "--puzzle would overwrite the input")
-    refuse_same_file(input.path(), key_path, "--key would overwrite the input")
-  }
-
   sheet = match options.command {
     :make(wishes) => make(wishes, options.effort)
-    :fit(file, wishes) => fit(file, wishes, options.effort)
-    :solve(file) => solve(file, options.effort)
+    :fit(file, wishes) => fit(read_input(file, options), wishes, options.effort)
+    :solve(file) => solve(read_input(file, options), options.effort)
   }
 
-  if puzzle_path is some(path) {
-    save(path, picture.puzzle_svg(sheet.solved.puzzle, sheet.caption))
+  if options.puzzle is some(file) {
+    save(file.path(), picture.puzzle_svg(sheet.solved.puzzle, sheet.caption))
   }
+
+  key = options.key else return
 
   // Two names can only be compared once their file exists.
-  refuse_same_file(puzzle_path, key_path, "--key would overwrite the puzzle")
-  if key_path is some(path) { save(path, picture.key_svg(sheet.solved, sheet.caption)) }
+  if options.puzzle is some(file) and io.is_same_file(file.path(), key.path()) {
+    fail Failure.bad_input("--key would overwrite the puzzle")
+  }
+
+  save(key.path(), picture.key_svg(sheet.solved, sheet.caption))
 }
 
 fn report(exit_code: u8, message: Str) -> u8 {

@@ -52,3 +52,13 @@ grep -q 'may not be needed' summary || fail "no warning that some numbers are do
 code=0
 "$PROGRAM" solve pieces.txt 2> message || code=$?
 [ "$code" = 3 ] && grep -q 'gave up' message || fail "expected solve to give up, but got $code"
+
+# A simulated machine can't redirect standard input from a file.
+echo '1 o' > input.txt
+"$PROGRAM" solve - --key key.svg < input.txt > answer.txt
+[ "$(cat answer.txt)" = '1 2' ] || fail "a redirected puzzle wasn't solved"
+for option in --puzzle --key; do
+  code=0
+  "$PROGRAM" solve - "$option" input.txt < input.txt 2> message || code=$?
+  [ "$code" = 2 ] && [ "$(cat input.txt)" = '1 o' ] || fail "$option overwrote the input"
+done
