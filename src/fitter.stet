@@ -8,7 +8,7 @@ import ./pieces
 import ./pond { Pad, Pond }
 import ./puzzle { Clue, Puzzle }
 import ./rules { clears_pond }
-import ./verdict { Budget }
+import ./verdict { Budget, Solved }
 
 pub type Outcome =
   | fitted(Trimmed)
@@ -25,7 +25,7 @@ const routes_in_all = 200
 const orders_per_search = 500
 
 pub fn fit(shape: Shape, level: Level, seed: u64, effort: Int) -> Outcome {
-  claim if result is :fitted(made) { suits(made.solved, level) and has_shape(made, shape) }
+  claim if result is :fitted(made) { suits(made.solved, level) and has_shape(made.solved, shape) }
   claim if result is :in_pieces { pieces.is_split(shape.pond.cells) }
   claim if result is :in_pieces | :no_route {
     every order: List<Pad> { not clears_shape(shape, order) }
@@ -56,7 +56,7 @@ pub fn fit(shape: Shape, level: Level, seed: u64, effort: Int) -> Outcome {
   var bare = Puzzle { pond, start: starts[0] }, routes = 0
   while routes < effort * routes_in_all and budget.spent < effort * jumps_in_all {
     invariant every start in starts { (shape.start else start) == start }
-    invariant if contest.best is some(best) { has_shape(best, shape) }
+    invariant if contest.best is some(best) { has_shape(best.solved, shape) }
     invariant bare.pond == pond and bare.clues.is_empty()
     invariant if has_route {
       any order: List<Pad> { clears_shape(shape, order) }
@@ -96,8 +96,8 @@ spec fn clears_shape(shape: Shape, order: [Pad]) -> Bool {
     and clears_pond(Puzzle { pond: shape.pond, start }, order)
 }
 
-spec fn has_shape(made: Trimmed, shape: Shape) -> Bool {
-  puzzle = made.solved.puzzle
+pub spec fn has_shape(solved: Solved, shape: Shape) -> Bool {
+  puzzle = solved.puzzle
   puzzle.pond.cells == shape.pond.cells and (shape.start else puzzle.start) == puzzle.start
 }
 

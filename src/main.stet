@@ -120,6 +120,11 @@ fn make(options: Make, effort: Int) -> Sheet {
 }
 
 fn fit(text: Str, options: Fit, effort: Int) -> Sheet {
+  claim if succeeds {
+    contest.suits(result.solved, options.level)
+      and fitter.has_shape(result.solved, drawing.parse_shape(text))
+  }
+
   shape = drawing.parse_shape(text) catch drawing.Mistake(mistake) {
     fail Failure.bad_input(mistake.message())
   }
