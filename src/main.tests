@@ -1,5 +1,5 @@
 // These tests run the real main on a simulated machine.
-import server/scenarios { CommandResult, read_file, run_command }
+import server/scenarios { CommandResult, read_file, run_command, write_file }
 import ./model
 import ./pond { Cell, Pond }
 import ./puzzle { Puzzle }
@@ -33,6 +33,13 @@ test "solve refuses what it can't read or solve" with scenarios {
   with_tool(() => {
     expect run_command("solve -", input: "o 1 o") == refusal(1, "no order works")
     expect run_command("solve -", input: "1 1") == refusal(2, "two pads have the number 1")
+    expect run_command("solve -", input: "1 3") == refusal(2, "3 isn't a number from 1 to 2")
+    expect run_command("solve -", input: "o o")
+      == refusal(2, "no pad has the number 1, which marks the start")
+    expect run_command("solve -", input: "1 o\noo")
+      == refusal(2, "line 2: expected ., o or a number for each cell, with spaces between them")
+    write_file("latin1.txt", [u8('1'), ' ', 0xf6])
+    expect run_command("solve latin1.txt") == refusal(2, "latin1.txt isn't UTF-8 text")
     expect run_command("solve x") == refusal(2, "\"x\": no such file or folder")
     expect run_command("solve square.txt --effort 0").exit_code == 2
   })
@@ -112,6 +119,28 @@ test "fit prints a sound puzzle of the shape, from the marked start" with scenar
     expect result.stderr
       == "medium, seed 1: 6 pads, 0 numbers revealed, 1 fork, 1 jump across sunken pads\n"
   })
+}
+
+test "the summary counts the doubtful numbers, and warns only if there are some" with scenarios {
+  (jumps, warning) = each(
+    (100, "1 number revealed, 1 fork, 0 jumps across sunken pads\n"),
+    (
+      1,
+      "3 numbers revealed, 1 fork, 0 jumps across sunken pads\n3 of the numbers may not be needed. A higher --effort may tell.\n",
+    ),
+  )
+
+  scenarios.run(
+    () => {
+      var ample = Budget(100), budget = Budget(jumps)
+      :one(solved) =
+        verdict.judge(notation.parse_puzzle("1 2\n4 3"), edit ample) else panic("no order")
+      _ = present(clues.trim(solved, edit budget), "square")
+      0
+    },
+    autostart: false,
+    () => { expect run_command("").stderr == "square: 4 pads, {warning}" },
+  )
 }
 
 // The ways in which people may draw one and the same shape.

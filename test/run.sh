@@ -53,6 +53,17 @@ code=0
 "$PROGRAM" solve pieces.txt 2> message || code=$?
 [ "$code" = 3 ] && grep -q 'gave up' message || fail "expected solve to give up, but got $code"
 
+# Nor may fit say that there's no route. The frog can get to either small square, but not back.
+{
+  echo 'S#########'
+  yes '########' | head -n 7
+  yes '........#.#' | head -n 2
+  yes '.........#.#' | head -n 2
+} > traps.txt
+code=0
+"$PROGRAM" fit traps.txt --seed 1 2> message || code=$?
+[ "$code" = 3 ] && grep -q 'gave up' message || fail "expected fit to give up, but got $code"
+
 # A simulated machine can't redirect standard input from a file.
 echo '1 o' > input.txt
 "$PROGRAM" solve - --key key.svg < input.txt > answer.txt
