@@ -94,7 +94,6 @@ fn arrows_at(solved: Solved, cell_size: Int) -> List<Arrow>? {
   choices = lanes(cell_size)
   var arrows = List<Arrow>()
   for step in 1..solved.order.size {
-    invariant arrows.size == step - 1 and shows_jumps(solved, cell_size, arrows)
     invariant every arrow in arrows { arrow.is_aimed() }
     invariant are_all_in_view(arrows)
 

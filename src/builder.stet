@@ -66,8 +66,6 @@ pub fn make(plan: Plan, seed: u64, effort: Int) -> Trimmed? {
   var rng = random.new(seed), contest = Contest(plan.level)
   var detours = Budget(jumps_per_detour), checks = Budget(effort * jumps_per_puzzle)
   for _ in 0..(effort * pads_in_all).ceil_div(plan.pads) {
-    invariant if contest.best is some(best) { plan.is_met_by(best.solved.puzzle.pond) }
-
     if detours.spent + checks.spent > effort * jumps_in_all { break }
     puzzle = build(plan, edit rng, edit detours) else continue
     :one(solved) = verdict.judge(puzzle, edit checks) else continue

@@ -41,7 +41,6 @@ pub fn trim(solved: Solved, edit budget: Budget) -> Trimmed {
     }
 
     invariant every clue in doubtful { best.puzzle.clues[index..].has(clue) }
-    invariant budget.spent - old budget.spent >= doubtful.size * budget.per_search
 
     match verdict.judge(best.puzzle.without_clue(index), edit budget) {
       :one(leaner) => best = leaner

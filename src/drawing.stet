@@ -87,15 +87,13 @@ fn read_pads(lines: [Str]) -> (List<Cell>, Pad?) {
 
   var cells = List<Cell>(), start: Pad? = none
   for y, line in lines {
-    invariant every cell in cells { cell.y < y }
-    invariant are_drawn(lines, origin, cells, start)
-    invariant every row in 0..y { has_pads_of_row(lines, origin, cells, row, lines[row].size) }
-
     for x, symbol in line.bytes {
       invariant every cell in cells { cell.y < y or (cell.y == y and cell.x < x) }
-      invariant are_drawn(lines, origin, cells, start)
       invariant every row in 0..y { has_pads_of_row(lines, origin, cells, row, lines[row].size) }
-      invariant has_pads_of_row(lines, origin, cells, y, x)
+
+      // Each pad so far was drawn, and none that was drawn before this column is missing.
+      invariant are_drawn(lines, origin, cells, start)
+        and has_pads_of_row(lines, origin, cells, y, x)
 
       if symbol is '.' | ' ' { continue }
       if symbol is not '#' | 'o' | 'S' { fail Mistake.unknown_symbol(y + 1, x + 1) }

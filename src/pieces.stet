@@ -31,14 +31,11 @@ pub fn is_in_one_piece(pond: Pond) -> Bool {
   reached[0] = true
   while waiting.pop() is some(pad) {
     invariant reached.size == afloat.size and reached[0]
-    invariant every other in waiting { other < reached.size }
     invariant every other in 0..reached.size {
       waiting.has(other) or is_followed(pond, afloat, reached, other)
     }
 
     for way, heading in Heading.all {
-      invariant reached.size == afloat.size and reached[0]
-      invariant every other in waiting { other < reached.size }
       invariant every other in 0..reached.size {
         other == pad or waiting.has(other) or is_followed(pond, afloat, reached, other)
       }
@@ -64,7 +61,6 @@ pub fn is_in_one_piece(pond: Pond) -> Bool {
     line_is_reached(pond, afloat, reached, inner, outer)
   }
 
-  prove is_cut_off(pond.cells, reached)
   not reached.has(false)
 }
 
@@ -96,7 +92,6 @@ proof fn line_is_reached(pond: Pond, afloat: [Bool], piece: [Bool], from: Pad, t
     + (pond.cells[from].y - pond.cells[to].y).abs()
 
   heading = pond.cells[from].heading_to(pond.cells[to]) else return
-  prove lands_in(pond, afloat, piece, from, heading)
   next = pond.landing(afloat, from, heading) else return
   if next != to { line_is_reached(pond, afloat, piece, next, to) }
 }
@@ -122,8 +117,5 @@ proof fn route_stays_in_piece(puzzle: Puzzle, path: [Pad], piece: [Bool], steps:
     1 <= steps <= path.size
   claim every step in 0..steps { piece[path[step]] == piece[puzzle.start] }
 
-  if steps > 1 {
-    route_stays_in_piece(puzzle, path, piece, steps - 1)
-    prove rules.is_legal_jump(puzzle.pond.cells, path, steps - 1)
-  }
+  if steps > 1 { route_stays_in_piece(puzzle, path, piece, steps - 1) }
 }

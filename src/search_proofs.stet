@@ -113,11 +113,9 @@ proof fn pad_has_company(puzzle: Puzzle, afloat: [Bool], path: [Pad], order: [Pa
   cells = puzzle.pond.cells
   route_has_no_repeats(puzzle, order)
   step = order.find(pad) else return
-  prove rules.is_legal_jump(cells, order, step)
   back = cells[pad].heading_to(cells[order[step - 1]])
   prove back is some(way) and puzzle.pond.landing(afloat, pad, way) is not none
   if step + 1 < order.size {
-    prove rules.is_legal_jump(cells, order, step + 1)
     prove afloat[order[step + 1]]
     onward = cells[pad].heading_to(cells[order[step + 1]])
     prove onward != back
