@@ -89,6 +89,14 @@ test "make finds a puzzle within the sides that are given" with scenarios {
   })
 }
 
+test "a generous limit on one side doesn't stop make" with scenarios {
+  with_tool(() => {
+    result = run_command("make --pads 8 -s 1 {each("--width", "--height")} 80")
+    expect result.exit_code == 0
+    expect expect_sound(result.stdout) >= 2
+  })
+}
+
 test "the seed that's reported makes the same puzzle again" with scenarios {
   with_tool(() => {
     first = run_command("make -l easy")
