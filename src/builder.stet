@@ -25,8 +25,19 @@ pub spec fn Plan.is_met_by(self, pond: Pond) -> Bool {
   pond.cells.size == @pads and every cell in pond.cells { @has_room_for(cell) }
 }
 
+// Whether this side is long enough to leave half of the pond as water, and would be in a square
+// pond.
+spec fn is_roomy(side: Int, other_side: Int, pads: Int) -> Bool {
+  side >= 1 and side * other_side >= 2 * pads and side * side >= 2 * pads
+}
+
 // Chooses the sides that weren't given, so that a little over a third of the cells have pads.
 pub fn pond_size(pads: Int, width: Int?, height: Int?) -> (Int, Int) {
+  require pads >= 1, (width else 1) >= 1, (height else 1) >= 1
+  claim result.0 == (width else result.0) and result.1 == (height else result.1)
+  claim if width is none { is_roomy(result.0, result.1, pads) }
+  claim if height is none { is_roomy(result.1, result.0, pads) }
+
   area = pads * 8 / 3
   match (width, height) {
     (some(columns), some(rows)) => (columns, rows)
