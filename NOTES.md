@@ -24,8 +24,9 @@
 - The frog's first jump may go in any direction. The start isn't counted as a revealed number.
 - Of the puzzles tried, the one with the fewest revealed numbers wins, and then the one with the most
   forks. At the easy level, having few jumps across sunken pads comes before forks.
-- `--width` and `--height` are upper limits. `make` closes up empty rows and columns, except in a
-  pond that's too crowded to build backward in, where it scatters the pads and fits a route to them.
+- `--width` and `--height` are upper limits, and a generous one never narrows the other side.
+- `make` closes up empty rows and columns, except in a pond that's too crowded to build backward in,
+  where it scatters the pads and fits a route to them.
 - Water around a drawing or a puzzle is dropped, and water inside it is kept.
 - A drawing that can't reach its level is refused, and never passed off as that level.
 - No arrow in the key hides another or runs over a pad. Where many crossings pass one spot, the key's

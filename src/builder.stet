@@ -31,7 +31,8 @@ spec fn is_roomy(side: Int, other_side: Int, pads: Int) -> Bool {
   side >= 1 and side * other_side >= 2 * pads and side * side >= 2 * pads
 }
 
-// Chooses the sides that weren't given, so that a little over a third of the cells have pads.
+// Chooses the sides that weren't given, so that a little over a third of the cells have pads. A
+// given side is only a limit, so a long one doesn't make the other shorter than a square pond's.
 pub fn pond_size(pads: Int, width: Int?, height: Int?) -> (Int, Int) {
   require pads >= 1, (width else 1) >= 1, (height else 1) >= 1
   claim result.0 == (width else result.0) and result.1 == (height else result.1)
@@ -39,11 +40,12 @@ pub fn pond_size(pads: Int, width: Int?, height: Int?) -> (Int, Int) {
   claim if height is none { is_roomy(result.1, result.0, pads) }
 
   area = pads * 8 / 3
+  side = (area - 1).isqrt() + 1
   match (width, height) {
     (some(columns), some(rows)) => (columns, rows)
-    (some(columns), none) => (columns, area.ceil_div(columns))
-    (none, some(rows)) => (area.ceil_div(rows), rows)
-    (none, none) => ((area - 1).isqrt() + 1, (area - 1).isqrt() + 1)
+    (some(columns), none) => (columns, max(area.ceil_div(columns), side))
+    (none, some(rows)) => (max(area.ceil_div(rows), side), rows)
+    (none, none) => (side, side)
   }
 }
 
