@@ -97,6 +97,14 @@ test "a generous limit on one side doesn't stop make" with scenarios {
   })
 }
 
+test "make finds a puzzle in a pond where only some shapes have one" with scenarios {
+  with_tool(() => {
+    result = run_command("make --pads 8 --width 3 --height 3 -s 2")
+    expect result.exit_code == 0
+    expect expect_sound(result.stdout) >= 2
+  })
+}
+
 test "the seed that's reported makes the same puzzle again" with scenarios {
   with_tool(() => {
     first = run_command("make -l easy")

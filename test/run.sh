@@ -33,6 +33,9 @@ check_puzzle 36 make --level expert
 grep -q '^<path.*dasharray' key.svg || fail "an expert key has no crossing"
 check_puzzle 200 make --level hard --pads 200
 
+# A route that's built backward tends to get stuck in two rows.
+check_puzzle 36 make --level expert --height 2
+
 for shape in "$shapes"/*.txt; do
   check_puzzle "$(($(tr -cd '#' < "$shape" | wc -c)))" fit "$shape"
   tr -s '0-9o' '#' < puzzle.txt | tr -d ' ' | diff "$shape" - || fail "$shape wasn't kept"
