@@ -50,3 +50,23 @@ test "a pond with no room to spare still gets a puzzle" {
   expect (pond.pad_count(), pond.width(), pond.height()) == (25, 5, 5)
   expect model.is_tight(made.solved.puzzle, made.solved.order)
 }
+
+// Whether any choice of cells has a route for the plan. Each side has to be at most 4.
+fn is_possible(plan: Plan) -> Bool {
+  for bits in 1..1 << (4 * plan.height) {
+    cells = model.cells_of(u16(bits))
+    if cells.size != plan.pads or cells.any(cell => cell.x >= plan.width) { continue }
+    for start in 0..cells.size {
+      orders = model.all_orders(Puzzle { pond: Pond(cells), start })
+      if orders.any(order => model.is_hard_enough(plan.level, cells, order)) { return true }
+    }
+  }
+
+  false
+}
+
+test "a small pond gets a puzzle, unless no shape in it has one" (seed: u64) {
+  (width, height) = each((4, 2), (3, 3), (4, 3))
+  plan = Plan { level: each(:medium, :expert), pads: width * height - each(0..3), width, height }
+  expect (make(plan, seed, 1) is not none) == is_possible(plan)
+}

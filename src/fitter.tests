@@ -1,17 +1,5 @@
 import ./model
 
-// Whether the order crosses sunken pads often enough, by the shares that README.md gives.
-fn is_hard_enough(level: Level, pond: Pond, order: [Pad]) -> Bool {
-  crossings = model.crossings(pond.cells, order)
-  jumps = order.size - 1
-  match level {
-    :easy => true
-    :medium => crossings > 0 and 100 * crossings >= 15 * jumps
-    :hard => crossings > 0 and 5 * crossings >= jumps
-    :expert => crossings > 0 and 4 * crossings >= jumps
-  }
-}
-
 test "a shape gets a sound puzzle if it has one, and the true reason if not" (
   bits: u16,
   marked: u8?,
@@ -26,7 +14,7 @@ test "a shape gets a sound puzzle if it has one, and the true reason if not" (
     if (shape.start else start) == start { orders += model.all_orders(Puzzle { pond, start }) }
   }
 
-  suitable = orders.filter(order => is_hard_enough(level, pond, order))
+  suitable = orders.filter(order => model.is_hard_enough(level, pond.cells, order))
   match fit(shape, level, seed, 1) {
     :fitted(made) => {
       expect made.solved.puzzle.pond.cells == pond.cells and suitable.has(made.solved.order)
@@ -43,7 +31,7 @@ test "a full square gets a puzzle at every level" {
   level = each(Level.all)
   :fitted(made) = fit(shape, level, 1, 1) else panic("no puzzle")
   expect model.is_tight(made.solved.puzzle, made.solved.order)
-  expect is_hard_enough(level, shape.pond, made.solved.order)
+  expect model.is_hard_enough(level, shape.pond.cells, made.solved.order)
 }
 
 test "two large pieces are refused at once" {

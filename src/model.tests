@@ -1,5 +1,6 @@
 // A slow and obvious version of the rules, written from the spec's words, to test the program by.
 // The frog walks a cell at a time, and calls none of the program's functions.
+import ./level { Level }
 import ./pond { Cell }
 import ./puzzle { Puzzle }
 
@@ -46,6 +47,18 @@ pub fn crossings(cells: [Cell], order: [Size]) -> Int {
   }
 
   count
+}
+
+// Whether the order crosses sunken pads often enough, by the shares that README.md gives.
+pub fn is_hard_enough(level: Level, cells: [Cell], order: [Size]) -> Bool {
+  count = crossings(cells, order)
+  jumps = order.size - 1
+  match level {
+    :easy => true
+    :medium => count > 0 and 100 * count >= 15 * jumps
+    :hard => count > 0 and 5 * count >= jumps
+    :expert => count > 0 and 4 * count >= jumps
+  }
 }
 
 // Returns the cells of a 4 by 4 grid whose bits are set.
