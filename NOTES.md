@@ -25,8 +25,8 @@
 - Of the puzzles tried, the one with the fewest revealed numbers wins, and then the one with the most
   forks. At the easy level, having few jumps across sunken pads comes before forks.
 - `--width` and `--height` are upper limits, and a generous one never narrows the other side.
-- `make` closes up empty rows and columns, except in a pond that's too crowded to build backward in,
-  where it scatters the pads and fits a route to them.
+- `make` closes up empty rows and columns, except where those limits leave too little room to build
+  backward. There it scatters the pads close together, and fits a route to them.
 - Water around a drawing or a puzzle is dropped, and water inside it is kept.
 - A drawing that can't reach its level is refused, and never passed off as that level.
 - No arrow in the key hides another or runs over a pad. Where many crossings pass one spot, the key's

@@ -31,16 +31,20 @@ spec fn is_roomy(side: Int, other_side: Int, pads: Int) -> Bool {
   side >= 1 and side * other_side >= 2 * pads and side * side >= 2 * pads
 }
 
-// Chooses the sides that weren't given, so that a little over a third of the cells have pads. A
-// given side is only a limit, so a long one doesn't make the other shorter than a square pond's.
+// The usual pond is square, and a little over a third of its cells have pads.
+fn usual_area(pads: Int) -> Int { pads * 8 / 3 }
+fn usual_side(pads: Int) -> Int { (usual_area(pads) - 1).isqrt() + 1 }
+
+// Chooses the sides that weren't given. A given side is only a limit, so a long one doesn't make
+// the other shorter than usual.
 pub fn pond_size(pads: Int, width: Int?, height: Int?) -> (Int, Int) {
   require pads >= 1, (width else 1) >= 1, (height else 1) >= 1
   claim result.0 == (width else result.0) and result.1 == (height else result.1)
   claim if width is none { is_roomy(result.0, result.1, pads) }
   claim if height is none { is_roomy(result.1, result.0, pads) }
 
-  area = pads * 8 / 3
-  side = (area - 1).isqrt() + 1
+  area = usual_area(pads)
+  side = usual_side(pads)
   match (width, height) {
     (some(columns), some(rows)) => (columns, rows)
     (some(columns), none) => (columns, max(area.ceil_div(columns), side))
@@ -78,24 +82,55 @@ pub fn make(plan: Plan, seed: u64, effort: Int) -> Trimmed? {
 
   var rng = random.new(seed), contest = Contest(plan.level)
   var detours = Budget(jumps_per_detour), checks = Budget(effort * jumps_per_puzzle)
-  for _ in 0..(effort * pads_in_all).ceil_div(plan.pads) {
+  for _ in 0..routes_to_try(plan, effort) {
     if detours.spent + checks.spent > effort * jumps_in_all { break }
     puzzle = build(plan, edit rng, edit detours) else continue
     :one(solved) = verdict.judge(puzzle, edit checks) else continue
     contest.enter(clues.trim(solved, edit checks))
   }
 
-  if contest.best is none and is_crowded(plan) {
-    :fitted(made) = fitter.fit(scattered(plan, edit rng), plan.level, seed, effort) else return none
-    return made
+  if contest.best is none and is_cramped(plan) {
+    return fit_scattered(plan, seed, effort, edit rng)
   }
 
   contest.best
 }
 
-// With pads in over half of the cells, a growing route tends to box itself in. But nearly any shape
-// that's so full has a route.
-fn is_crowded(plan: Plan) -> Bool { (2 * plan.pads).ceil_div(plan.width) > plan.height }
+fn routes_to_try(plan: Plan, effort: Int) -> Int { (effort * pads_in_all).ceil_div(plan.pads) }
+
+// Where the user's limits leave less room than usual, a growing route tends to box itself in.
+fn is_cramped(plan: Plan) -> Bool { min(plan.width, plan.height) < usual_side(plan.pads) }
+
+// Most shapes that fill over half of their pond have a route, so this tries them until one does.
+fn fit_scattered(plan: Plan, seed: u64, effort: Int, edit rng: Rng) -> Trimmed? {
+  proved require plan.pads.ceil_div(plan.width) <= plan.height
+  claim if result is some(made) { suits(made.solved, plan.level) }
+  claim if result is some(made) { plan.is_met_by(made.solved.puzzle.pond) }
+
+  for _ in 0..routes_to_try(plan, effort) {
+    match fitter.fit(scattered(crowded(plan), edit rng), plan.level, seed, effort) {
+      :fitted(made) => return made
+      :in_pieces | :no_route | :too_few_crossings => {}
+      :gave_up => break  // That took as long as a search is allowed.
+    }
+  }
+
+  none
+}
+
+// Shortens the pond to fit the pads, unless they fill over half of it already.
+fn crowded(plan: Plan) -> Plan {
+  proved require plan.pads.ceil_div(plan.width) <= plan.height
+  claim result.pads == plan.pads and result.width <= plan.width and result.height <= plan.height
+  claim result.pads.ceil_div(result.width) <= result.height
+
+  if (2 * plan.pads).ceil_div(plan.width) > plan.height { return plan }
+  if plan.width > plan.height {
+    return Plan { ..plan, width: plan.pads.ceil_div(plan.height) }
+  }
+
+  Plan { ..plan, height: plan.pads.ceil_div(plan.width) }
+}
 
 fn scattered(plan: Plan, edit rng: Rng) -> Shape {
   proved require plan.pads.ceil_div(plan.width) <= plan.height
