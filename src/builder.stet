@@ -80,6 +80,9 @@ pub fn make(plan: Plan, seed: u64, effort: Int) -> Trimmed? {
   claim if result is some(made) { suits(made.solved, plan.level) }
   claim if result is some(made) { plan.is_met_by(made.solved.puzzle.pond) }
 
+  // It never gives up before it has tried its share of routes, which grows with the effort.
+  claim if result is none { build.calls.size * plan.pads >= effort * pads_in_all }
+
   var rng = random.new(seed), contest = Contest(plan.level)
   var detours = Budget(jumps_per_detour), checks = Budget(effort * jumps_per_puzzle)
   for _ in 0..routes_to_try(plan, effort) {
