@@ -80,13 +80,19 @@ pub fn make(plan: Plan, seed: u64, effort: Int) -> Trimmed? {
   claim if result is some(made) { suits(made.solved, plan.level) }
   claim if result is some(made) { plan.is_met_by(made.solved.puzzle.pond) }
 
-  // It never gives up before it has tried its share of routes, which grows with the effort.
-  claim if result is none { build.calls.size * plan.pads >= effort * pads_in_all }
+  // It never gives up before it has tried its share of routes, which grows with the effort. A
+  // crowded pond is the exception, since fitting is the better hope there.
+  claim if result is none and not is_crowded(plan) {
+    build.calls.size * plan.pads >= effort * pads_in_all
+  }
 
   var rng = random.new(seed), contest = Contest(plan.level)
   var detours = Budget(jumps_per_detour), checks = Budget(effort * jumps_per_puzzle)
   for _ in 0..routes_to_try(plan, effort) {
-    if detours.spent + checks.spent > effort * jumps_in_all { break }
+    // One large route can use up all the jumps, and that alone is no reason to give up.
+    can_stop = contest.best is not none or is_crowded(plan)
+    if can_stop and detours.spent + checks.spent > effort * jumps_in_all { break }
+
     puzzle = build(plan, edit rng, edit detours) else continue
     :one(solved) = verdict.judge(puzzle, edit checks) else continue
     contest.enter(clues.trim(solved, edit checks))
@@ -104,14 +110,17 @@ fn routes_to_try(plan: Plan, effort: Int) -> Int { (effort * pads_in_all).ceil_d
 // Where the user's limits leave less room than usual, a growing route tends to box itself in.
 fn is_cramped(plan: Plan) -> Bool { min(plan.width, plan.height) < usual_side(plan.pads) }
 
-// Most shapes that fill over half of their pond have a route, so this tries them until one does.
+// Whether the pads fill over half of the pond.
+fn is_crowded(plan: Plan) -> Bool { (2 * plan.pads).ceil_div(plan.width) > plan.height }
+
+// Most shapes in a crowded pond have a route, so this tries them until one does.
 fn fit_scattered(plan: Plan, seed: u64, effort: Int, edit rng: Rng) -> Trimmed? {
   proved require plan.pads.ceil_div(plan.width) <= plan.height
   claim if result is some(made) { suits(made.solved, plan.level) }
   claim if result is some(made) { plan.is_met_by(made.solved.puzzle.pond) }
 
   for _ in 0..routes_to_try(plan, effort) {
-    match fitter.fit(scattered(crowded(plan), edit rng), plan.level, seed, effort) {
+    match fitter.fit(scattered(shortened(plan), edit rng), plan.level, seed, effort) {
       :fitted(made) => return made
       :in_pieces | :no_route | :too_few_crossings => {}
       :gave_up => break  // That took as long as a search is allowed.
@@ -121,13 +130,13 @@ fn fit_scattered(plan: Plan, seed: u64, effort: Int, edit rng: Rng) -> Trimmed? 
   none
 }
 
-// Shortens the pond to fit the pads, unless they fill over half of it already.
-fn crowded(plan: Plan) -> Plan {
+// Shortens the pond to fit the pads, unless it's crowded already.
+fn shortened(plan: Plan) -> Plan {
   proved require plan.pads.ceil_div(plan.width) <= plan.height
   claim result.pads == plan.pads and result.width <= plan.width and result.height <= plan.height
   claim result.pads.ceil_div(result.width) <= result.height
 
-  if (2 * plan.pads).ceil_div(plan.width) > plan.height { return plan }
+  if is_crowded(plan) { return plan }
   if plan.width > plan.height {
     return Plan { ..plan, width: plan.pads.ceil_div(plan.height) }
   }
