@@ -67,6 +67,15 @@ code=0
 "$PROGRAM" fit traps.txt --seed 1 2> message || code=$?
 [ "$code" = 3 ] && grep -q 'gave up' message || fail "expected fit to give up, but got $code"
 
+# This has too many orders to list, and none is hard enough. An easier level is the way out.
+for indent in '' ... ...... ......... ............ ...............; do
+  printf '%s\n' "$indent###" "$indent###" "$indent####"
+done | sed '1s/#/S/' > chain.txt
+code=0
+"$PROGRAM" fit chain.txt --seed 1 2> message || code=$?
+[ "$code" = 3 ] && grep -q 'easier --level' message || fail "unhelpful advice: $(cat message)"
+check_puzzle 60 fit chain.txt --level easy
+
 # A simulated machine can't redirect standard input from a file.
 echo '1 o' > input.txt
 "$PROGRAM" solve - --key key.svg < input.txt > answer.txt
