@@ -63,9 +63,15 @@ code=0
   yes '........#.#' | head -n 2
   yes '.........#.#' | head -n 2
 } > traps.txt
-code=0
-"$PROGRAM" fit traps.txt --seed 1 2> message || code=$?
-[ "$code" = 3 ] && grep -q 'gave up' message || fail "expected fit to give up, but got $code"
+for level in easy medium hard expert; do
+  code=0
+  "$PROGRAM" fit traps.txt --level $level --seed 1 2> message || code=$?
+  [ "$code" = 3 ] && grep -q 'gave up' message || fail "expected fit to give up, but got $code"
+
+  # It suggests an easier level whenever there is one.
+  [ "$(grep -c 'easier --level' message)" = "$(echo $level | grep -cv easy)" ] ||
+    fail "unhelpful advice at $level: $(cat message)"
+done
 
 # This has too many orders to list, and none is hard enough. An easier level is the way out.
 for indent in '' ... ...... ......... ............ ...............; do
