@@ -90,6 +90,12 @@ fn read_input(file: cli.FileOrDash, options: Options) -> Text {
 
 fn fresh_seed() -> u64 { u64(Random.below(1_000_000_000)) }
 
+// A search that gave up can't tell whether there's a route, so more effort may be of no use.
+fn advice(level: Level, what_to_change: Str) -> Text {
+  easier = if level is :easy { "" } else { "an easier --level, " }
+  "Try {easier}another {what_to_change} or a higher --effort"
+}
+
 spec fn is_as_asked(solved: Solved, options: Make) -> Bool {
   cells = solved.puzzle.pond.cells
   contest.suits(solved, options.level)
@@ -113,7 +119,7 @@ fn make(options: Make, effort: Int) -> Sheet {
   seed = options.seed else fresh_seed()
   made = builder.make(Plan { level: options.level, pads, width, height }, seed, effort)
     else fail Failure.gave_up(
-      "found no {options.level.name} route of {pads.with_noun("pad", "pads")} in {room}. Try an easier --level or a higher --effort"
+      "found no {options.level.name} route of {pads.with_noun("pad", "pads")} in {room}. {advice(options.level, "size")}"
     )
 
   present(made, "{options.level.name}, seed {seed}")
@@ -140,8 +146,9 @@ fn fit(text: Str, options: Fit, effort: Int) -> Sheet {
     :too_few_crossings => fail Failure.no_puzzle(
       "no route of this drawing crosses sunken pads often enough to be {level.name}. Try an easier --level"
     )
-    :gave_up =>
-      fail Failure.gave_up("found no {level.name} route for this drawing. Try a higher --effort")
+    :gave_up => fail Failure.gave_up(
+      "found no {level.name} route for this drawing. {advice(level, "drawing")}"
+    )
   }
 }
 

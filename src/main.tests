@@ -123,7 +123,7 @@ test "make refuses what it can't build" with scenarios {
     // In a single row, the frog can never cross a sunken pad.
     expect run_command("make --pads 4 --height 1") == refusal(
       3,
-      "gave up: found no medium route of 4 pads in a pond of 10 by 1. Try an easier --level or a higher --effort",
+      "gave up: found no medium route of 4 pads in a pond of 10 by 1. Try an easier --level, another size or a higher --effort",
     )
   })
 }
