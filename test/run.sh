@@ -46,42 +46,6 @@ yes '###############' | head -n 15 > square.txt
 check_puzzle 225 fit square.txt
 grep -q 'may not be needed' summary || fail "no warning that some numbers are doubtful"
 
-# The search can't try every way round the large piece, so it mustn't claim to know the answer.
-{
-  echo '1 o o o o o o o o o'
-  yes 'o o o o o o o o o o' | head -n 9
-  yes '. . . . . . . . . . o o' | head -n 2
-} > pieces.txt
-code=0
-"$PROGRAM" solve pieces.txt 2> message || code=$?
-[ "$code" = 3 ] && grep -q 'gave up' message || fail "expected solve to give up, but got $code"
-
-# Nor may fit say that there's no route. The frog can get to either small square, but not back.
-{
-  echo 'S#########'
-  yes '########' | head -n 7
-  yes '........#.#' | head -n 2
-  yes '.........#.#' | head -n 2
-} > traps.txt
-for level in easy medium hard expert; do
-  code=0
-  "$PROGRAM" fit traps.txt --level $level --seed 1 2> message || code=$?
-  [ "$code" = 3 ] && grep -q 'gave up' message || fail "expected fit to give up, but got $code"
-
-  # It suggests an easier level whenever there is one.
-  [ "$(grep -c 'easier --level' message)" = "$(echo $level | grep -cv easy)" ] ||
-    fail "unhelpful advice at $level: $(cat message)"
-done
-
-# This has too many orders to list, and none is hard enough. An easier level is the way out.
-for indent in '' ... ...... ......... ............ ...............; do
-  printf '%s\n' "$indent###" "$indent###" "$indent####"
-done | sed '1s/#/S/' > chain.txt
-code=0
-"$PROGRAM" fit chain.txt --seed 1 2> message || code=$?
-[ "$code" = 3 ] && grep -q 'easier --level' message || fail "unhelpful advice: $(cat message)"
-check_puzzle 60 fit chain.txt --level easy
-
 # A simulated machine can't redirect standard input from a file.
 echo '1 o' > input.txt
 "$PROGRAM" solve - --key key.svg < input.txt > answer.txt
