@@ -94,8 +94,11 @@ pub fn make(plan: Plan, seed: u64, effort: Int) -> Trimmed? {
     if can_stop and detours.spent + checks.spent > effort * jumps_in_all { break }
 
     puzzle = build(plan, edit rng, edit detours) else continue
-    :one(solved) = verdict.judge(puzzle, edit checks) else continue
-    contest.enter(clues.trim(solved, edit checks))
+    match verdict.judge(puzzle, edit checks) {
+      :one(solved) => contest.enter(clues.trim(solved, edit checks))
+      :undecided => {}
+      :several(_, _) | :impossible => panic("a route that's built backward has one order")
+    }
   }
 
   if contest.best is none and is_cramped(plan) {
