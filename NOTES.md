@@ -6,6 +6,14 @@
   the drawing.
 - **Which puzzles are "harder", and how many jumps across sunk pads do they need?** We take it to be
   every level above easy, and ask for a share of the jumps that grows with the level.
+- **Should `solve` refuse rows of different lengths?** It takes a short row to end in water, and
+  spaces only separate cells. So someone who leaves out a `.`, or draws water as spaces as `fit`
+  allows, gets the answer to a different puzzle with no warning. Refusing would catch that, but
+  would make people write out the water at the end of each row.
+- **Should a request that can never work get exit code 1?** `make` only ever says that it gave up,
+  with 3, even above easy for under 5 pads, a single row or a full 3 by 3. So does `fit` for a
+  drawing with over 500 orders from one start and none hard enough, and `solve` for a large puzzle
+  in pieces. Telling these apart would take a rule or a longer search for each.
 
 ## Rules that must always hold
 1. The answer starts on the marked pad, agrees with the revealed numbers, and visits every pad
@@ -31,5 +39,6 @@
 - A drawing that can't reach its level is refused, and never passed off as that level.
 - No arrow in the key hides another or runs over a pad. Where many crossings pass one spot, the key's
   pads are drawn further apart than the puzzle's, to give each its own lane.
-- A picture replaces an existing file, unless that's the input or the other picture. None is saved
-  for a puzzle that doesn't have exactly one order.
+- A picture replaces an existing file, unless that's the input or the other picture. An input isn't
+  recognized if it comes through a pipe, or as standard input that's partly read or open for writing.
+- No picture is saved for a puzzle that doesn't have exactly one order.
