@@ -65,8 +65,9 @@ fn is_possible(plan: Plan) -> Bool {
   false
 }
 
-test "a small pond gets a puzzle, unless no shape in it has one" (seed: u64) {
+test "a small pond gets a puzzle, unless no shape in it has one" {
   (width, height) = each((4, 2), (3, 3), (4, 3))
   plan = Plan { level: each(:medium, :expert), pads: width * height - each(0..3), width, height }
-  expect (make(plan, seed, 1) is not none) == is_possible(plan)
+  has_one = is_possible(plan)
+  for seed in 0..3 { expect (make(plan, u64(seed), 1) is not none) == has_one }
 }
