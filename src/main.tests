@@ -45,6 +45,26 @@ test "solve refuses what it can't read or solve" with scenarios {
   })
 }
 
+test "solve refuses a row with a cell left out, and saves no picture" with scenarios {
+  with_tool(() => {
+    write_file("p.txt", "o o 1 .\n. o o o\no o .\n. o o .\n")
+    expect run_command("solve p.txt -p p.svg -k k.svg") == refusal(
+      2,
+      "line 3: each row needs as many cells as the first, which has 4, but this one has 3. Note that water needs its .",
+    )
+    expect read_file("p.svg") is none and read_file("k.svg") is none
+  })
+}
+
+test "a blank line is counted as a line, but needs no cells" with scenarios {
+  with_tool(() => {
+    longer = run_command("solve -", input: "\n1 o\n\n. o o\n")
+    expect longer.exit_code == 2 and longer.stdout == "" and longer.stderr.contains("line 4")
+    expect run_command("solve -", input: "\n1 . o\n\n. . o\n\n")
+      == CommandResult { stdout: "1 . 2\n. . .\n. . 3\n" }
+  })
+}
+
 // Checks a printed puzzle against the model, and returns how many of its jumps are crossings.
 fn expect_sound(printed: Str) -> Int {
   puzzle = notation.parse_puzzle(printed)
