@@ -174,6 +174,10 @@ fn present(made: Trimmed, caption: Str) -> Sheet {
 }
 
 fn solve(text: Str, effort: Int) -> Sheet {
+  // Uneven rows get no answer, either printed or drawn.
+  claim before io.write_stdout(_) { notation.are_even(text.lines()) }
+  claim if succeeds { notation.are_even(text.lines()) }
+
   puzzle = notation.parse_puzzle(text) catch notation.Mistake(mistake) {
     fail Failure.bad_input(mistake.message())
   }

@@ -65,6 +65,43 @@ test "a blank line is counted as a line, but needs no cells" with scenarios {
   })
 }
 
+type RowSize = Int where 0 <= it <= 3
+
+// Rows of these sizes, with the start in the first cell. The bits say which others are water.
+fn typed_rows(sizes: [RowSize], water: u32, gap: Str) -> Text {
+  var text = "", cells = 0
+  for size in sizes {
+    for _ in 0..size {
+      text.add(if cells == 0 { "1" } else if (water >> cells) & 1 == 1 { "." } else { "o" })
+      text.add(gap)
+      cells += 1
+    }
+
+    text.add("{gap}\n")
+  }
+
+  text
+}
+
+test "solve names the first uneven row, and reads the puzzle if there is none" (
+  sizes: [RowSize; 5],
+  water: u32,
+) with scenarios {
+  expected = sizes.first_where(size => size > 0) else return
+  text = typed_rows(sizes, water, each(" ", "\t \r"))
+  with_tool(() => {
+    result = run_command("solve -", input: text)
+    if sizes.find_where(size => size != 0 and size != expected) is some(at) {
+      expect result == refusal(
+        2,
+        "line {at + 1}: each row needs as many cells as the first, which has {expected}, but this one has {sizes[at]}. Note that water needs its .",
+      )
+    } else {
+      expect result.exit_code is 0 | 1
+    }
+  })
+}
+
 // Checks a printed puzzle against the model, and returns how many of its jumps are crossings.
 fn expect_sound(printed: Str) -> Int {
   puzzle = notation.parse_puzzle(printed)

@@ -19,7 +19,20 @@ pub fn Mistake.message(self) -> Text {
   }
 }
 
+spec fn cells_in(line: Str) -> Int { line.words().count() }
+
+// Whether all the lines that have any cells have the same number of them.
+pub spec fn are_even(lines: [Str]) -> Bool {
+  every one in lines {
+    every other in lines {
+      cells_in(one) == 0 or cells_in(other) == 0 or cells_in(one) == cells_in(other)
+    }
+  }
+}
+
 pub fn parse_puzzle(text: Str) -> Puzzle {
+  claim if succeeds { are_even(text.lines()) }
+
   var cells = List<Cell>(), pads_by_number = Map<Int, Pad>()
   for y, line in text.lines() {
     for x, word in line.words().list() {
