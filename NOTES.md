@@ -6,10 +6,6 @@
   the drawing.
 - **Which puzzles are "harder", and how many jumps across sunk pads do they need?** We take it to be
   every level above easy, and ask for a share of the jumps that grows with the level.
-- **Should `solve` refuse rows of different lengths?** It takes a short row to end in water, and
-  spaces only separate cells. So someone who leaves out a `.`, or draws water as spaces as `fit`
-  allows, gets the answer to a different puzzle with no warning. Refusing would catch that, but
-  would make people write out the water at the end of each row.
 - **Should a request that can never work get exit code 1?** `make` only ever says that it gave up,
   with 3, even above easy for under 5 pads, a single row or a full 3 by 3. So does `fit` for a
   drawing with over 500 orders from one start and none hard enough, and `solve` for a large puzzle
@@ -27,6 +23,8 @@
 6. A puzzle that's fitted to my drawing has exactly the pads that I drew.
 7. The puzzle's picture gives away nothing but the start and the revealed numbers, and the key shows
    every number and every jump.
+8. `solve` never answers a puzzle whose rows have different numbers of cells, and it reads every
+   puzzle that `make` or `fit` prints.
 
 ## Other rules
 - The frog's first jump may go in any direction. The start isn't counted as a revealed number.
@@ -36,6 +34,8 @@
 - `make` closes up empty rows and columns, except where those limits leave too little room to build
   backward. There it scatters the pads close together, and fits a route to them.
 - Water around a drawing or a puzzle is dropped, and water inside it is kept.
+- `solve` names the first uneven row, counting all lines from 1, ahead of any other mistake. But with
+  a word that isn't a cell on or above that line, the first such word or repeated number is reported.
 - A drawing that can't reach its level is refused, and never passed off as that level.
 - No arrow in the key hides another or runs over a pad. Where many crossings pass one spot, the key's
   pads are drawn further apart than the puzzle's, to give each its own lane.

@@ -5,6 +5,7 @@ import ./puzzle { Clue, Puzzle }
 
 pub type Mistake =
   | unknown_word(line_number: Int)
+  | uneven_row(line_number: Int, cell_count: Int, expected: Int)
   | number_out_of_range(number: Int, pad_count: Int)
   | repeated_number(Int)
   | no_start
@@ -13,6 +14,7 @@ pub fn Mistake.message(self) -> Text {
   match self {
     :unknown_word(line_number) =>
       "line {line_number}: expected ., o or a number for each cell, with spaces between them"
+    :uneven_row(line_number, cell_count, expected) => "line {line_number}: each row needs as many cells as the first, which has {expected}, but this one has {cell_count}. Note that water needs its ."
     :number_out_of_range(number, pad_count) => "{number} isn't a number from 1 to {pad_count}"
     :repeated_number(number) => "two pads have the number {number}"
     :no_start => "no pad has the number 1, which marks the start"
@@ -32,10 +34,18 @@ pub spec fn are_even(lines: [Str]) -> Bool {
 
 pub fn parse_puzzle(text: Str) -> Puzzle {
   claim if succeeds { are_even(text.lines()) }
+  claim if fails Mistake(:uneven_row(_, _, _)) { not are_even(text.lines()) }
+
+  lines = text.lines()
+  refuse_uneven_rows(lines)
 
   var cells = List<Cell>(), pads_by_number = Map<Int, Pad>()
-  for y, line in text.lines() {
+  for y, line in lines {
+    invariant lines[..y].all(earlier => has_only_cells(earlier))
+
     for x, word in line.words().list() {
+      invariant line.words().list()[..x].all(earlier => is_cell(earlier))
+
       if word == "." { continue }
       if word != "o" {
         number = word.to_int() else fail Mistake.unknown_word(y + 1)
@@ -56,6 +66,23 @@ pub fn parse_puzzle(text: Str) -> Puzzle {
   start = pads_by_number.get(1) else fail Mistake.no_start
   Puzzle { pond: Pond(pond.moved_to_corner(cells)), start, clues }
 }
+
+// Stops at a word that isn't a cell, since that's the mistake to report, and may spoil the count.
+fn refuse_uneven_rows(lines: [Str]) {
+  claim if succeeds and lines.all(line => has_only_cells(line)) { are_even(lines) }
+  claim if fails { not are_even(lines) }
+
+  var expected = 0
+  for y, line in lines {
+    if not has_only_cells(line) { return }
+    count = line.words().count()
+    if expected == 0 { expected = count }
+    if count != 0 and count != expected { fail Mistake.uneven_row(y + 1, count, expected) }
+  }
+}
+
+fn has_only_cells(line: Str) -> Bool { line.words().list().all(word => is_cell(word)) }
+fn is_cell(word: Str) -> Bool { word is "." | "o" or word.to_int() is not none }
 
 pub fn puzzle_text(puzzle: Puzzle) -> Text { grid_text(puzzle.pond, puzzle.numbers()) }
 

@@ -2,7 +2,7 @@ import ./model
 import ./reader
 
 test "a puzzle is read without the water around it" {
-  puzzle = parse_puzzle("\n. . .\r\n.  o 3\n. . . 1\n")
+  puzzle = parse_puzzle("\n. . . .\r\n.  o 3 .\n. . . 1\n")
   expect puzzle.pond.cells == [Cell { x: 0, y: 0 }, Cell { x: 1, y: 0 }, Cell { x: 2, y: 1 }]
   expect puzzle.start == 2 and puzzle.clues == [Clue { step: 2, pad: 1 }]
   expect puzzle_text(puzzle) == "o 3 .\n. . 1\n"
@@ -22,6 +22,19 @@ test "mistakes in a puzzle are named" {
   expect parse_puzzle("1 1") fails Mistake.repeated_number(1)
   expect parse_puzzle("o 2") fails Mistake.no_start
   expect parse_puzzle("") fails Mistake.no_start
+}
+
+test "an uneven row is reported before any mistake but an unknown word on or above it" {
+  expect parse_puzzle("1 o\no x o") fails Mistake.unknown_word(2)
+  expect parse_puzzle("1 x\no") fails Mistake.unknown_word(1)
+  expect parse_puzzle("1 o\no\nx o") fails Mistake.uneven_row(2, 1, 2)
+  expect parse_puzzle("{each("1 1", "1 9", "o o")}\no") fails Mistake.uneven_row(2, 1, 2)
+  expect parse_puzzle("1 1\nx o") fails Mistake.repeated_number(1)
+}
+
+test "a row of water has to be even too" {
+  expect parse_puzzle(".\n1 o") fails Mistake.uneven_row(2, 2, 1)
+  expect parse_puzzle("1 o\n. . .") fails Mistake.uneven_row(2, 3, 2)
 }
 
 test "a puzzle reads back as it was written" (bits: u16, start: u8, step: u8, pad: u8) {
