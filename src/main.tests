@@ -185,6 +185,34 @@ test "make refuses what it can't build" with scenarios {
   })
 }
 
+test "make says why no such puzzle exists, and saves no picture" with scenarios {
+  few = "it takes 5 pads for the frog to cross a sunken one. Try --level easy"
+  line = "in a single row or column, the frog can't cross a sunken pad. Try --level easy"
+  full = "and no route there crosses sunken pads often enough. Try an easier --level"
+  (options, level, reason) = each(
+    ("--pads 4 -l hard", "hard", few),
+    ("--pads 4 --width 2 --height 2", "medium", few),
+    ("--height 1", "medium", line),
+    ("--pads 7 --width 1 --height 7 -l expert", "expert", line),
+    ("--pads 9 --width 3 --height 3", "medium", "9 pads fill a pond of 3 by 3, {full}"),
+    ("--pads 6 --width 3 --height 2 -l expert", "expert", "6 pads fill a pond of 3 by 2, {full}"),
+  )
+
+  with_tool(() => {
+    expect run_command("make {options} -s 1 -p p.svg -k k.svg")
+      == refusal(1, "no such {level} puzzle exists: {reason}")
+    expect read_file("p.svg") is none and read_file("k.svg") is none
+  })
+}
+
+test "five pads are enough for any level, if they fit" with scenarios {
+  with_tool(() => {
+    expect run_command("make --pads 5 -l expert -s 1").stdout == "o o .\no 1 o\n"
+    expect run_command("make --pads 4 --width 1 --height 3 -l hard -s 1")
+      == refusal(2, "4 pads don't fit in a pond of 1 by 3")
+  })
+}
+
 test "fit prints a sound puzzle of the shape, from the marked start" with scenarios {
   with_tool(() => {
     result = run_command("fit - --seed 1", input: ".##\nS##\n.#.\n")
