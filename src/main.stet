@@ -111,6 +111,11 @@ spec fn is_as_asked(solved: Solved, options: Make) -> Bool {
 fn make(options: Make, effort: Int) -> Sheet {
   claim if succeeds { is_as_asked(result.solved, options) }
 
+  // It doesn't advise more effort where there are too few pads or lines for a crossing.
+  claim if fails Failure(:gave_up(_)) and options.level is not :easy {
+    (if options.pads is some(pads) { pads >= 5 }) and options.width != 1 and options.height != 1
+  }
+
   pads: Int = options.pads else options.level.pads
   (width, height) = builder.pond_size(pads, options.width, options.height)
   room = "a pond of {width} by {height}"

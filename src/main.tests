@@ -205,6 +205,22 @@ test "make says why no such puzzle exists, and saves no picture" with scenarios 
   })
 }
 
+test "make never gives up on a small full pond, and refuses it only if it has no puzzle"
+    with scenarios {
+  (level, width, height) = (each(Level.all), each(1..=4), each(1..=3))
+  cells = model.full_rectangle(width, height)
+  has_one = any start in 0..cells.size {
+    model.all_orders(Puzzle { pond: Pond(cells), start })
+      .any(order => model.is_hard_enough(level, cells, order))
+  }
+
+  with_tool(() => {
+    result =
+      run_command("make -l {level.name} --pads {cells.size} --width {width} --height {height} -s 1")
+    expect result.exit_code == (if has_one { 0 } else { 1 })
+  })
+}
+
 test "five pads are enough for any level, if they fit" with scenarios {
   with_tool(() => {
     expect run_command("make --pads 5 -l expert -s 1").stdout == "o o .\no 1 o\n"
