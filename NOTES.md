@@ -6,10 +6,6 @@
   the drawing.
 - **Which puzzles are "harder", and how many jumps across sunk pads do they need?** We take it to be
   every level above easy, and ask for a share of the jumps that grows with the level.
-- **Should a request that can never work get exit code 1?** `make` only ever says that it gave up,
-  with 3, even above easy for under 5 pads, a single row or a full 3 by 3. So does `fit` for a
-  drawing with over 500 orders from one start and none hard enough, and `solve` for a large puzzle
-  in pieces. Telling these apart would take a rule or a longer search for each.
 
 ## Rules that must always hold
 1. The answer starts on the marked pad, agrees with the revealed numbers, and visits every pad
@@ -25,6 +21,7 @@
    every number and every jump.
 8. `solve` never answers a puzzle whose rows have different numbers of cells, and it reads every
    puzzle that `make` or `fit` prints.
+9. When `make` says that no such puzzle exists, that's true.
 
 ## Other rules
 - The frog's first jump may go in any direction. The start isn't counted as a revealed number.
@@ -33,6 +30,8 @@
 - `--width` and `--height` are upper limits, and a generous one never narrows the other side.
 - `make` closes up empty rows and columns, except where those limits leave too little room to build
   backward. There it scatters the pads close together, and fits a route to them.
+- Before it builds anything, `make` looks for too many pads for the pond, then too few pads, then a
+  single row or column, and then a full pond that's too easy. It reports the first that it finds.
 - Water around a drawing or a puzzle is dropped, and water inside it is kept.
 - `solve` names the first uneven row, counting all lines from 1, ahead of any other mistake. But with
   a word that isn't a cell on or above that line, the first such word or repeated number is reported.

@@ -25,6 +25,10 @@ pub spec fn Plan.is_met_by(self, pond: Pond) -> Bool {
   pond.cells.size == @pads and every cell in pond.cells { @has_room_for(cell) }
 }
 
+pub fn Plan.all_cells(self) -> List<Cell> {
+  List.filled_by(@width * @height, at => Cell { x: at % @width, y: at / @width })
+}
+
 // Whether this side is long enough to leave half of the pond as water, and would be in a square
 // pond.
 spec fn is_roomy(side: Int, other_side: Int, pads: Int) -> Bool {
@@ -151,9 +155,7 @@ fn scattered(plan: Plan, edit rng: Rng) -> Shape {
   proved require plan.pads.ceil_div(plan.width) <= plan.height
   claim plan.is_met_by(result.pond)
 
-  cells =
-    List.filled_by(plan.width * plan.height, at => Cell { x: at % plan.width, y: at / plan.width })
-  Shape { pond: Pond(pond.moved_to_corner(rng.sample(cells, plan.pads))), start: none }
+  Shape { pond: Pond(pond.moved_to_corner(rng.sample(plan.all_cells(), plan.pads))), start: none }
 }
 
 // Returns none if the route keeps getting boxed in.

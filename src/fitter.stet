@@ -88,6 +88,19 @@ pub fn fit(shape: Shape, level: Level, seed: u64, effort: Int) -> Outcome {
   if contest.best is some(best) { :fitted(best) } else { :gave_up }
 }
 
+// Whether every order can be listed, as `fit` lists them, and none is hard enough. Unlike `fit`, it
+// stops at the first search that says otherwise, so it's quick on a large pond.
+pub fn is_too_easy(pond: Pond, level: Level) -> Bool {
+  var budget = Budget(jumps_per_search)
+  for start in 0..pond.pad_count() {
+    findings = budget.search(Puzzle { pond: copy pond, start }, orders_per_search)
+    if not findings.is_complete { return false }
+    if not suitable_orders(findings.orders, pond, level).is_empty() { return false }
+  }
+
+  true
+}
+
 // Whether the frog can visit every pad in this order, from the marked start if there is one.
 spec fn clears_shape(shape: Shape, order: [Pad]) -> Bool {
   order.first() is some(start)

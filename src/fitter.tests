@@ -34,6 +34,17 @@ test "a full square gets a puzzle at every level" {
   expect model.is_hard_enough(level, shape.pond.cells, made.solved.order)
 }
 
+test "a full rectangle is too easy just when fit says so" {
+  (width, height) = each((2, 2), (2, 3), (3, 2), (3, 3), (4, 2), (2, 5), (3, 4))
+  (pond, level) = (Pond(model.full_rectangle(width, height)), each(Level.all))
+  expect is_too_easy(pond, level)
+    == (fit(Shape { pond, start: none }, level, 1, 1) is :too_few_crossings)
+}
+
+test "a pond with too many orders to list isn't called too easy" {
+  expect not is_too_easy(Pond(model.full_rectangle(10, 10)), :expert)
+}
+
 test "two large pieces are refused at once" {
   shape = drawing.parse_shape("######\n".repeat(6) + "......######\n".repeat(6))
   expect fit(shape, :easy, 1, 1) is :in_pieces

@@ -9,6 +9,7 @@ import ./drawing
 import ./fitter
 import ./level { Level }
 import ./notation
+import ./obstacle
 import ./picture
 import ./verdict { Budget, Solved }
 
@@ -121,11 +122,22 @@ fn make(options: Make, effort: Int) -> Sheet {
   room = "a pond of {width} by {height}"
   if pads.ceil_div(width) > height { fail Failure.bad_input("{pads} pads don't fit in {room}") }
 
+  plan = Plan { level: options.level, pads, width, height }
+  if obstacle.find(plan) is some(found) {
+    reason = match found {
+      :too_few_pads => "it takes {obstacle.fewest_pads_to_cross} pads for the frog to cross a sunken one. Try --level easy"
+      :single_line =>
+        "in a single row or column, the frog can't cross a sunken pad. Try --level easy"
+      :full_pond => "{pads} pads fill {room}, and no route there crosses sunken pads often enough. Try an easier --level"
+    }
+
+    fail Failure.no_puzzle("no such {options.level.name} puzzle exists: {reason}")
+  }
+
   seed = options.seed else fresh_seed()
-  made = builder.make(Plan { level: options.level, pads, width, height }, seed, effort)
-    else fail Failure.gave_up(
-      "found no {options.level.name} route of {pads.with_noun("pad", "pads")} in {room}. {advice(options.level, "size")}"
-    )
+  made = builder.make(plan, seed, effort) else fail Failure.gave_up(
+    "found no {options.level.name} route of {pads.with_noun("pad", "pads")} in {room}. {advice(options.level, "size")}"
+  )
 
   present(made, "{options.level.name}, seed {seed}")
 }

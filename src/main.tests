@@ -177,10 +177,10 @@ test "make refuses what it can't build" with scenarios {
       == refusal(2, "16 pads don't fit in a pond of 3 by 5")
     expect run_command("make --pads 0").exit_code == 2
 
-    // In a single row, the frog can never cross a sunken pad.
-    expect run_command("make --pads 4 --height 1") == refusal(
+    // No shape has such a route, but there's room to spare, so make can't tell.
+    expect run_command("make --pads 6 --width 3 --height 3 -l expert") == refusal(
       3,
-      "gave up: found no medium route of 4 pads in a pond of 10 by 1. Try an easier --level, another size or a higher --effort",
+      "gave up: found no expert route of 6 pads in a pond of 3 by 3. Try an easier --level, another size or a higher --effort",
     )
   })
 }
@@ -199,7 +199,8 @@ test "make says why no such puzzle exists, and saves no picture" with scenarios 
   )
 
   with_tool(() => {
-    expect run_command("make {options} -s 1 -p p.svg -k k.svg")
+    // The answer comes before any route is built, so even the highest effort doesn't delay it.
+    expect run_command("make {options} -s 1 --effort 4294967295 -p p.svg -k k.svg")
       == refusal(1, "no such {level} puzzle exists: {reason}")
     expect read_file("p.svg") is none and read_file("k.svg") is none
   })
