@@ -91,8 +91,18 @@ pub fn fit(shape: Shape, level: Level, seed: u64, effort: Int) -> Outcome {
 // Whether every order can be listed, as `fit` lists them, and none is hard enough. Unlike `fit`, it
 // stops at the first search that says otherwise, so it's quick on a large pond.
 pub fn is_too_easy(pond: Pond, level: Level) -> Bool {
+  claim if result {
+    every order: List<Pad> {
+      if clears(pond, order) { not has_its_share(pond.cells, order, level) }
+    }
+  }
+
   var budget = Budget(jumps_per_search)
   for start in 0..pond.pad_count() {
+    invariant every order: List<Pad> {
+      if clears(pond, order) and order[0] < start { not has_its_share(pond.cells, order, level) }
+    }
+
     findings = budget.search(Puzzle { pond: copy pond, start }, orders_per_search)
     if not findings.is_complete { return false }
     if not suitable_orders(findings.orders, pond, level).is_empty() { return false }
@@ -101,12 +111,16 @@ pub fn is_too_easy(pond: Pond, level: Level) -> Bool {
   true
 }
 
-// Whether the frog can visit every pad in this order, from the marked start if there is one.
-spec fn clears_shape(shape: Shape, order: [Pad]) -> Bool {
+// Whether the frog can visit every pad in this order.
+pub spec fn clears(pond: Pond, order: [Pad]) -> Bool {
   order.first() is some(start)
-    and start < shape.pond.cells.size
-    and (shape.start else start) == start
-    and clears_pond(Puzzle { pond: shape.pond, start }, order)
+    and start < pond.cells.size
+    and clears_pond(Puzzle { pond, start }, order)
+}
+
+// The same, from the marked start if there is one.
+spec fn clears_shape(shape: Shape, order: [Pad]) -> Bool {
+  clears(shape.pond, order) and (shape.start else order[0]) == order[0]
 }
 
 pub spec fn has_shape(solved: Solved, shape: Shape) -> Bool {

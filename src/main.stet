@@ -9,7 +9,7 @@ import ./drawing
 import ./fitter
 import ./level { Level }
 import ./notation
-import ./obstacle
+import ./obstacle { Request }
 import ./picture
 import ./verdict { Budget, Solved }
 
@@ -112,6 +112,11 @@ spec fn is_as_asked(solved: Solved, options: Make) -> Bool {
 fn make(options: Make, effort: Int) -> Sheet {
   claim if succeeds { is_as_asked(result.solved, options) }
 
+  // When it says that no such puzzle exists, that's true.
+  claim if fails Failure(:no_puzzle(_)) {
+    every solved: Solved { not is_as_asked(solved, options) }
+  }
+
   // It doesn't advise more effort where there are too few pads or lines for a crossing.
   claim if fails Failure(:gave_up(_)) and options.level is not :easy {
     (if options.pads is some(pads) { pads >= 5 }) and options.width != 1 and options.height != 1
@@ -122,8 +127,12 @@ fn make(options: Make, effort: Int) -> Sheet {
   room = "a pond of {width} by {height}"
   if pads.ceil_div(width) > height { fail Failure.bad_input("{pads} pads don't fit in {room}") }
 
-  plan = Plan { level: options.level, pads, width, height }
-  if obstacle.find(plan) is some(found) {
+  request = Request { level: options.level, pads, width: options.width, height: options.height }
+  if obstacle.find(request) is some(found) {
+    prove every solved: Solved {
+      if is_as_asked(solved, options) { request.is_met_by(solved.puzzle, solved.order) }
+    }
+
     reason = match found {
       :too_few_pads => "it takes {obstacle.fewest_pads_to_cross} pads for the frog to cross a sunken one. Try --level easy"
       :single_line =>
@@ -135,9 +144,10 @@ fn make(options: Make, effort: Int) -> Sheet {
   }
 
   seed = options.seed else fresh_seed()
-  made = builder.make(plan, seed, effort) else fail Failure.gave_up(
-    "found no {options.level.name} route of {pads.with_noun("pad", "pads")} in {room}. {advice(options.level, "size")}"
-  )
+  made = builder.make(Plan { level: options.level, pads, width, height }, seed, effort)
+    else fail Failure.gave_up(
+      "found no {options.level.name} route of {pads.with_noun("pad", "pads")} in {room}. {advice(options.level, "size")}"
+    )
 
   present(made, "{options.level.name}, seed {seed}")
 }
