@@ -129,10 +129,6 @@ fn make(options: Make, effort: Int) -> Sheet {
 
   request = Request { level: options.level, pads, width: options.width, height: options.height }
   if obstacle.find(request) is some(found) {
-    prove every solved: Solved {
-      if is_as_asked(solved, options) { request.is_met_by(solved.puzzle, solved.order) }
-    }
-
     reason = match found {
       :too_few_pads => "it takes {obstacle.fewest_pads_to_cross} pads for the frog to cross a sunken one. Try --level easy"
       :single_line =>

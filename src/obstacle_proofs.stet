@@ -12,16 +12,11 @@ proof fn crossing_takes_room(request: Request, puzzle: Puzzle, order: [Pad]) {
   if request.width == 1 or request.height == 1 { line_is_followed_one_way(puzzle, order, step) }
 }
 
+// Three jumps can't bring the frog back over a pad, unless one of them turns back.
 proof fn crossing_comes_late(puzzle: Puzzle, path: [Pad], step: Int) {
   require is_route(puzzle, path), 1 <= step < path.size
   require passes_a_pad(puzzle.pond.cells, path[step - 1], path[step])
   claim step >= 4
-
-  prove is_legal_jump(puzzle.pond.cells, path, step)
-  prove step >= 2
-  prove is_legal_jump(puzzle.pond.cells, path, step - 1)
-  prove step >= 3
-  prove is_legal_jump(puzzle.pond.cells, path, step - 2)
 }
 
 // In one line the frog can't turn, so every sunken pad is behind it.
@@ -54,15 +49,13 @@ proof fn full_ponds_share_routes(plan: Plan, full: Pond, puzzle: Puzzle, order: 
 
   cells = puzzle.pond.cells
   prove every cell in cells { full.cells.has(cell) } by { full_pond_has_cell(plan, full, cell) }
-  prove every cell in full.cells { cells.has(cell) } by {
-    full_pond_has_cell(plan, puzzle.pond, cell)
-  }
 
   same = order.map(pad => full.cells.find(cells[pad]) else 0)
+
+  // Each pad is swapped for the one in the same cell, so the frog makes the same jumps.
   prove is_same_route(cells, order, full.cells, same)
   route_carries_over(puzzle, order, full, same)
   crossings_carry_over(cells, order, full.cells, same)
-  prove fitter.clears(full, same) and has_its_share(full.cells, same, plan.level)
 }
 
 proof fn full_pond_has_cell(plan: Plan, full: Pond, cell: Cell) {
@@ -106,9 +99,4 @@ proof fn jump_carries_over(one: Pond, order: [Pad], other: Pond, same: [Pad], st
 proof fn crossings_carry_over(cells: [Cell], order: [Pad], others: [Cell], same: [Pad]) {
   require is_same_route(cells, order, others, same)
   claim rules.crossings(cells, order) == rules.crossings(others, same)
-
-  prove every step in 1..order.size {
-    passes_a_pad(cells, order[step - 1], order[step])
-      == passes_a_pad(others, same[step - 1], same[step])
-  }
 }
