@@ -1,11 +1,7 @@
 # Notes
 
 ## Open questions about the spec
-- **How many numbers are "a few"?** A thick drawing has so many orders that it can need many. A full
-  square needs about 4 of 36, or 20 of 100. We keep the best of many routes, and don't refuse
-  the drawing.
-- **Which puzzles are "harder", and how many jumps across sunk pads do they need?** We take it to be
-  every level above easy, and ask for a share of the jumps that grows with the level.
+None.
 
 ## Rules that must always hold
 1. The answer starts on the marked pad, agrees with the revealed numbers, and visits every pad
@@ -15,7 +11,8 @@
 3. No other order works.
 4. A number is revealed only if another order would work without it. If the search gave up before
    it could tell, the program says so.
-5. A puzzle that's harder than easy has jumps across pads that have already sunk.
+5. Every level above easy is "harder", and has jumps across pads that have already sunk: at least 15%
+   of them at medium, 20% at hard and 25% at expert.
 6. A puzzle that's fitted to my drawing has exactly the pads that I drew.
 7. The puzzle's picture gives away nothing but the start and the revealed numbers, and the key shows
    every number and every jump.
@@ -25,6 +22,8 @@
 
 ## Other rules
 - The frog's first jump may go in any direction. The start isn't counted as a revealed number.
+- "A few" numbers has no fixed cap, and a thick drawing isn't refused for needing many. A full square
+  needs about 4 of 36, or 20 of 100.
 - Of the puzzles tried, the one with the fewest revealed numbers wins, and then the one with the most
   forks. At the easy level, having few jumps across sunken pads comes before forks.
 - `--width` and `--height` are upper limits, and a generous one never narrows the other side.
@@ -32,12 +31,13 @@
   backward. There it scatters the pads close together, and fits a route to them.
 - Before it builds anything, `make` looks for too many pads for the pond, then too few pads, then a
   single row or column, and then a full pond that's too easy. It reports the first that it finds.
+  Every other search that fails gives up with 3, even if no effort could help.
 - Water around a drawing or a puzzle is dropped, and water inside it is kept.
 - `solve` names the first uneven row, counting all lines from 1, ahead of any other mistake. But with
   a word that isn't a cell on or above that line, the first such word or repeated number is reported.
 - A drawing that can't reach its level is refused, and never passed off as that level.
 - No arrow in the key hides another or runs over a pad. Where many crossings pass one spot, the key's
   pads are drawn further apart than the puzzle's, to give each its own lane.
-- A picture replaces an existing file, unless that's the input or the other picture. An input isn't
-  recognized if it comes through a pipe, or as standard input that's partly read or open for writing.
+- A picture replaces an existing file, unless that's the input or the other picture. An input can't
+  be protected if it comes through a pipe, or as standard input that's partly read or open for writing.
 - No picture is saved for a puzzle that doesn't have exactly one order.
