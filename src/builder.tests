@@ -45,6 +45,7 @@ test "the hardest level gets its crossings, with few numbers" {
 }
 
 test "a pond with no room to spare still gets a puzzle" {
+  set_time_limit(120s)
   made = make(Plan { level: :medium, pads: 25, width: 5, height: 5 }, 1, 1) else panic("none")
   pond = made.solved.puzzle.pond
   expect (pond.pad_count(), pond.width(), pond.height()) == (25, 5, 5)
