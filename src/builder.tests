@@ -72,3 +72,8 @@ test "a small pond gets a puzzle, unless no shape in it has one" {
   has_one = is_possible(plan)
   for seed in 0..3 { expect (make(plan, u64(seed), 1) is not none) == has_one }
 }
+
+// README.md gives this as a request that make gives up on, though it has no puzzle.
+test "no shape of six pads in 3 by 3 has an expert route" {
+  expect not is_possible(Plan { level: :expert, pads: 6, width: 3, height: 3 })
+}
