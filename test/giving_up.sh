@@ -9,8 +9,8 @@ fail() {
 
 # The search can't try every way round the large piece, so it mustn't claim to know the answer.
 {
-  echo '1 o o o o o o o o o'
-  yes 'o o o o o o o o o o' | head -n 9
+  echo '1 o o o o o o o o o . .'
+  yes 'o o o o o o o o o o . .' | head -n 9
   yes '. . . . . . . . . . o o' | head -n 2
 } > pieces.txt
 code=0
