@@ -19,6 +19,14 @@ None.
 8. `solve` never answers a puzzle whose rows have different numbers of cells, and it reads every
    puzzle that `make` or `fit` prints.
 9. When `make` says that no such puzzle exists, that's true.
+10. No puzzle in a book repeats another: their pads and starts never match after any turning or
+    mirroring, once empty rows and columns are closed up. A seed is only skipped if `make` gives up
+    on it, or its puzzle repeats an earlier one or one of my files.
+11. Each puzzle is on a book's pages once, whole, with exactly one order, and its own key is on the
+    page that it names. No puzzle page gives away an answer.
+12. Nothing on a page is cut off, overlaps or comes within 12 mm of an edge. No pad is under 7 mm
+    across in a puzzle, or 5 mm in a key.
+13. A book that's refused or given up prints nothing and saves nothing.
 
 ## Other rules
 - The frog's first jump may go in any direction. The start isn't counted as a revealed number.
@@ -41,3 +49,13 @@ None.
 - A picture replaces an existing file, unless that's the input or the other picture. An input can't
   be protected if it comes through a pipe, or as standard input that's partly read or open for writing.
 - No picture is saved for a puzzle that doesn't have exactly one order.
+- `book` checks its options, then the folder, then that each file solves, then that none repeats
+  another, and then that each fits a page. It reports the first fault, before it makes any puzzle.
+- A book's own files keep all their numbers, needed or not, as with `solve`. One of them may be `-`.
+- A page's puzzles or keys stand in rows, in reading order, and are never turned. They share one
+  size of pad, the largest that fits, up to 20 mm in puzzles and 10 mm in keys. A page takes fewer
+  only if no way of splitting them into rows fits.
+- If the first puzzle fits a page, but not below the rules, page 1 has just the rules.
+- A long title wraps, which leaves less room for puzzles, and past four lines it shrinks. Any run of
+  spaces, tabs or line breaks in it is one space. A heading shrinks to fit above its puzzle.
+- If a page can't be saved, `book` exits with 2, and removes those that it had saved.
