@@ -82,3 +82,36 @@ pub fn is_tight(puzzle: Puzzle, order: [Size]) -> Bool {
     all_orders(Puzzle { ..puzzle, clues: puzzle.clues.filter(clue => clue != hidden) }).size > 1
   })
 }
+
+// A puzzle as rows of symbols: . for water, o for a pad and S for the start.
+pub type Grid = List<List<u8>>
+
+pub fn grid_of(puzzle: Puzzle) -> Grid {
+  var grid = List.filled(puzzle.pond.height(), List.filled(puzzle.pond.width(), u8('.')))
+  for pad, cell in puzzle.pond.cells {
+    grid[cell.y][cell.x] = if pad == puzzle.start { 'S' } else { 'o' }
+  }
+
+  grid
+}
+
+pub fn quarter_turn(grid: Grid) -> Grid {
+  List.filled_by(grid[0].size, x => grid.reversed().map(row => row[x]))
+}
+
+// Turns the grid all the way round, and drops the empty rows at each step.
+fn closed_up(take grid: Grid) -> Grid {
+  for _ in 0..4 { grid = quarter_turn(grid.filter(row => row.any(symbol => symbol != '.'))) }
+  grid
+}
+
+pub fn repeats(one: Puzzle, other: Puzzle) -> Bool {
+  target = closed_up(grid_of(other))
+  var grid = closed_up(grid_of(one))
+  for _ in 0..4 {
+    if grid == target or grid.reversed() == target { return true }
+    grid = quarter_turn(grid)
+  }
+
+  false
+}

@@ -1,0 +1,52 @@
+import ./model
+import ./notation
+import ./pond { Pond }
+
+fn is_found(puzzle: Puzzle, earlier: Puzzle) -> Bool {
+  var catalog = Catalog()
+  catalog.add(earlier)
+  catalog.find_repeat(puzzle) == 0
+}
+
+fn is_repeat(text: Str, earlier: Str) -> Bool {
+  is_found(notation.parse_puzzle(text), notation.parse_puzzle(earlier))
+}
+
+test "turning, mirroring, empty lines and revealed numbers make no difference" {
+  text = each("1 o o\n. . o", "o o 1\no . .", "o o\n. .\n. o\n. 1", "1 . 2 o\n. . . 4")
+  expect is_repeat(text, "1 o o\n. . o")
+}
+
+test "another start or another pad does" {
+  expect not is_repeat(each("o o o\n. . 1", "1 o o\n. o .", "1 o o\n. o o"), "1 o o\n. . o")
+}
+
+fn puzzle_of(bits: u16, pick: u8) -> Puzzle {
+  cells = model.cells_of(bits)
+  Puzzle { pond: Pond(cells), start: pick % cells.size }
+}
+
+test "each of the eight images of a puzzle repeats it, however it's spread out" (
+  bits: u16,
+  pick: u8,
+) {
+  puzzle = puzzle_of(bits | 0x0020, pick)
+  var grid = model.grid_of(puzzle)
+  if each(false, true) { grid.reverse() }
+  for _ in 0..each(0..4) { grid = model.quarter_turn(grid) }
+  rows = grid.map(row => row.map(symbol => "{Char(symbol)}").join(" . ").replace("S", "1"))
+  expect is_found(notation.parse_puzzle(rows.join("\n\n")), puzzle)
+}
+
+test "among all the puzzles of three pads in 3 by 3, repeats are found as the model finds them" {
+  var catalog = Catalog()
+  for bits in 0..0x800 {
+    if bits & 0x888 != 0 or model.cells_of(u16(bits)).size != 3 { continue }
+    for pick in 0..3 {
+      puzzle = puzzle_of(u16(bits), u8(pick))
+      expected = catalog.puzzles.find_where(other => model.repeats(puzzle, other))
+      expect catalog.find_repeat(puzzle) == expected
+      if expected is none { catalog.add(puzzle) }
+    }
+  }
+}
