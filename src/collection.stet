@@ -1,0 +1,119 @@
+// Gathers a book's puzzles, so that none repeats another.
+import ./builder { Plan }
+import ./clues { Trimmed }
+import ./level { Level }
+import ./likeness { Catalog, repeats }
+import ./verdict { Solved }
+
+pub const most_skips = 200
+
+// `doubtful` counts the revealed numbers that may not be needed.
+pub type Source = file(name: Text) | made(level: Level, seed: u64, doubtful: Size)
+
+pub data Entry { solved: Solved, source: Source }
+
+pub fn Entry.heading(self, number: Int) -> Text {
+  start = "Puzzle {number}: {@solved.order.size.with_noun("pad", "pads")}"
+  match @source {
+    :file(_) => start
+    :made(level, seed, _) => "{start}, {level.name}, seed {seed}"
+  }
+}
+
+// A new puzzle repeats the entry at this position.
+pub data Repeat { earlier: Size }
+
+// `most_skips` seeds in a row were skipped, beginning with this one.
+pub data OutOfSeeds { first_skipped: u64 }
+
+// The entries are in the order that they were added.
+pub type Collection { pub readonly entries: List<Entry> = [], catalog: Catalog = Catalog() }
+  claim @catalog.puzzles == @entries.map(entry => entry.solved.puzzle)
+  claim every later in 0..@entries.size {
+    every earlier in 0..later {
+      not repeats(@entries[later].solved.puzzle, @entries[earlier].solved.puzzle)
+    }
+  }
+
+pub fn Collection.new() -> Collection { Collection {} }
+
+pub fn Collection.add(edit self, take entry: Entry) {
+  claim @entries == if succeeds { old @entries + [old entry] } else { old @entries }
+  claim if fails Repeat { earlier } {
+    earlier < @entries.size and repeats((old entry).solved.puzzle, @entries[earlier].solved.puzzle)
+  }
+
+  if @catalog.find_repeat(entry.solved.puzzle) is some(earlier) { fail Repeat { earlier } }
+  @catalog.add(entry.solved.puzzle)
+  @entries.push(entry)
+}
+
+// Returns what `make` prints when it's given no size.
+fn usual_puzzle(level: Level, seed: u64, effort: Int) -> Trimmed? {
+  (width, height) = builder.pond_size(level.pads, none, none)
+  builder.make(Plan { level, pads: level.pads, width, height }, seed, effort)
+}
+
+// Whether each of `count` seeds in a row gives no puzzle, or one that repeats an entry.
+spec fn may_skip(entries: [Entry], level: Level, first: u64, count: Int, effort: Int) -> Bool {
+  every step in 0..count {
+    if usual_puzzle(level, first +% u64.wrap(step), effort) is some(made) {
+      any entry in entries { repeats(made.solved.puzzle, entry.solved.puzzle) }
+    }
+  }
+}
+
+// Adds the puzzle of the first seed from `first` onward that gives a new one, and returns that
+// seed.
+fn Collection.add_next(edit self, level: Level, first: u64, effort: Int) -> u64 {
+  claim if succeeds {
+    result -% first < 200
+      and may_skip(old @entries, level, first, Int(result -% first), effort)
+      and usual_puzzle(level, result, effort) is some(made)
+      and @entries
+        == old @entries
+          + [Entry { solved: made.solved, source: :made(level, result, made.doubtful.size) }]
+  }
+
+  claim if fails { may_skip(@entries, level, first, 200, effort) }
+
+  for skips in 0..most_skips {
+    invariant @entries == old @entries and may_skip(@entries, level, first, skips, effort)
+
+    seed = first +% u64(skips)
+    made = usual_puzzle(level, seed, effort) else continue
+    @add(Entry {
+      solved: made.solved,
+      source: :made(level, seed, made.doubtful.size),
+    }) catch Repeat { .. } {
+      continue
+    }
+
+    return seed
+  }
+
+  fail OutOfSeeds { first_skipped: first }
+}
+
+pub fn Collection.add_level(edit self, level: Level, count: Size, first_seed: u64, effort: Int) {
+  claim if succeeds { @entries.size == (old @entries).size + count }
+
+  // It begins with the first seed, and goes on from each seed that it took to the next.
+  claim before Collection.add_next(_, _, first, _) {
+    if Collection.add_next.calls.size == 0 {
+      first == first_seed
+    } else {
+      last Collection.add_next returned taken and first == taken +% 1
+    }
+  }
+
+  var seed = first_seed
+  for _ in 0..count { seed = @add_next(level, seed, effort) +% 1 }
+}
+
+// The user's files are added first, so that no other puzzle repeats them, but are numbered last.
+pub fn Collection.in_book_order(self) -> List<Entry> {
+  claim is_permutation(result, @entries)
+
+  @entries.sorted_by(entry => entry.source is :file(_))
+}

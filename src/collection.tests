@@ -1,0 +1,56 @@
+import ./model
+import ./notation
+import ./verdict { Budget }
+
+fn own(name: Str, text: Str) -> Entry {
+  var budget = Budget(10_000)
+  :one(solved) = verdict.judge(notation.parse_puzzle(text), edit budget) else panic("no order")
+  Entry { solved, source: :file(name) }
+}
+
+fn headings(collection: Collection) -> List<Text> {
+  entries = collection.in_book_order()
+  List.filled_by(entries.size, at => entries[at].heading(at + 1))
+}
+
+test "a seed is skipped if its puzzle repeats an earlier one" {
+  var collection = Collection()
+  collection.add_level(:easy, 3, 245, 1)
+  expect headings(collection) == [
+    "Puzzle 1: 10 pads, easy, seed 245",
+    "Puzzle 2: 10 pads, easy, seed 247",
+    "Puzzle 3: 10 pads, easy, seed 248",
+  ]
+
+  skipped = usual_puzzle(:easy, 246, 1) else panic("no puzzle")
+  expect model.repeats(skipped.solved.puzzle, collection.entries[0].solved.puzzle)
+}
+
+test "or one of the user's, which are numbered last" {
+  var collection = Collection()
+  collection.add(own("mine.txt", ". 1 . o o\no o . o .\n. 5 . . o\n. o . o ."))
+  collection.add(own("lone.txt", "1"))
+  collection.add_level(:easy, 1, 4, 1)
+  expect headings(collection)
+    == ["Puzzle 1: 10 pads, easy, seed 5", "Puzzle 2: 10 pads", "Puzzle 3: 1 pad"]
+}
+
+test "0 comes after the largest seed" {
+  var collection = Collection()
+  collection.add_level(:easy, 2, u64.max_value(), 1)
+  expect headings(collection)
+    == ["Puzzle 1: 10 pads, easy, seed 18446744073709551615", "Puzzle 2: 10 pads, easy, seed 0"]
+}
+
+test "a repeat isn't added" {
+  var collection = Collection()
+  collection.add(own("a", "1 o"))
+  collection.add(own("b", "1 o o\n. . o"))
+  expect collection.add(own("c", "o o\n. .\n. o\n. 1")) fails Repeat { earlier: 1 }
+  expect collection.entries.size == 2
+}
+
+test "it gives up if make keeps giving up, as it does with no effort" {
+  var collection = Collection()
+  expect collection.add_level(:hard, 1, 7, 0) fails OutOfSeeds { first_skipped: 7 }
+}
