@@ -4,6 +4,7 @@ import io
 import system
 import ./builder { Plan }
 import ./clues { Trimmed }
+import ./collection { Collection, Entry, OutOfSeeds, Repeat }
 import ./contest
 import ./drawing
 import ./fitter
@@ -11,7 +12,10 @@ import ./level { Level }
 import ./notation
 import ./obstacle { Request }
 import ./picture
+import ./puzzle { Puzzle }
 import ./verdict { Budget, Solved }
+
+part book_command
 
 // Makes pencil puzzles in which a frog clears a pond of lily pads, and never turns back.
 data Options {
@@ -26,9 +30,10 @@ Options is cli.Cli {
 }
 
 type Command =
-  | make(Make)                         // build a new puzzle, and print it
+  | make(Make)  // build a new puzzle, and print it
   | fit(drawing: cli.FileOrDash, Fit)  // fit a puzzle to a shape drawn in # and ., and print it
-  | solve(puzzle: cli.FileOrDash)      // check that a puzzle has only one order, and print it
+  | solve(puzzle: cli.FileOrDash)  // check that a puzzle has only one order, and print it
+  | book(puzzles: List<cli.FileOrDash>, Book)  // make a book, with any PUZZLES of your own
 
 data Make {
   level: Level = :medium,
@@ -46,6 +51,16 @@ data Fit {
 }
 
 Fit is cli.Cli { level as "-l --level", seed as "-s --seed" }
+
+data Book {
+  easy: u32 = 0,    // how many easy puzzles
+  medium: u32 = 0,  // how many medium puzzles
+  hard: u32 = 0,    // how many hard puzzles
+  expert: u32 = 0,  // how many expert puzzles
+  seed: u64?,       // the first seed to try at each level
+}
+
+Book is cli.Cli { seed as "-s --seed" }
 
 type Count = u32 where it >= 1, "has to be at least 1"
 
@@ -187,24 +202,30 @@ fn present(made: Trimmed, caption: Str) -> Sheet {
   ]
 
   io.print_error("{caption}: {facts.join(", ")}")
-  if made.doubtful.size > 0 {
-    io.print_error(
-      "{made.doubtful.size} of the numbers may not be needed. A higher --effort may tell."
-    )
-  }
+  if made.doubtful.size > 0 { io.print_error(doubt(made.doubtful.size)) }
 
   Sheet { solved, caption: "{solved.order.size.with_noun("pad", "pads")}, {caption}" }
 }
+
+fn doubt(count: Int) -> Text {
+  "{count} of the numbers may not be needed. A higher --effort may tell."
+}
+
+fn parse(text: Str) -> Puzzle {
+  notation.parse_puzzle(text) catch notation.Mistake(mistake) {
+    fail Failure.bad_input(mistake.message())
+  }
+}
+
+const no_order = "no order works"
+const too_many_orders = "there are too many orders to search. Try a higher --effort"
 
 fn solve(text: Str, effort: Int) -> Sheet {
   // Uneven rows get no answer, either printed or drawn.
   claim before io.write_stdout(_) { notation.are_even(text.lines()) }
   claim if succeeds { notation.are_even(text.lines()) }
 
-  puzzle = notation.parse_puzzle(text) catch notation.Mistake(mistake) {
-    fail Failure.bad_input(mistake.message())
-  }
-
+  puzzle = parse(text)
   var budget = Budget(effort * jumps_to_solve)
   match verdict.judge(puzzle, edit budget) {
     :one(solved) => {
@@ -216,8 +237,8 @@ fn solve(text: Str, effort: Int) -> Sheet {
       io.write_stdout(grids.join("\n"))
       fail Failure.no_puzzle("more than one order works, and these are two of them")
     }
-    :impossible => fail Failure.no_puzzle("no order works")
-    :undecided => fail Failure.gave_up("there are too many orders to search. Try a higher --effort")
+    :impossible => fail Failure.no_puzzle(no_order)
+    :undecided => fail Failure.gave_up(too_many_orders)
   }
 }
 
@@ -228,6 +249,7 @@ fn run(options: Options) {
     :make(wishes) => make(wishes, options.effort)
     :fit(file, wishes) => fit(read_input(file, options), wishes, options.effort)
     :solve(file) => solve(read_input(file, options), options.effort)
+    :book(files, wishes) => return book(files, wishes, options)
   }
 
   if options.puzzle is some(file) {

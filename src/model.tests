@@ -101,7 +101,10 @@ pub fn quarter_turn(grid: Grid) -> Grid {
 
 // Turns the grid all the way round, and drops the empty rows at each step.
 fn closed_up(take grid: Grid) -> Grid {
-  for _ in 0..4 { grid = quarter_turn(grid.filter(row => row.any(symbol => symbol != '.'))) }
+  for _ in 0..4 {
+    grid = quarter_turn(grid.filter(row => row.any(symbol => symbol != '.')))
+  }
+
   grid
 }
 
