@@ -1,6 +1,7 @@
 // Draws a puzzle and its key as SVG sheets that can be printed.
 import markup
 import ./arrows { clearance, usual_cell_size }
+import ./layout { Extent }
 import ./pond { Cell, Pond }
 import ./puzzle { Puzzle }
 import ./verdict { Solved }
@@ -8,50 +9,66 @@ import ./verdict { Solved }
 // Sizes are in pixels.
 const margin = 28
 const shore = 9  // the water beyond the outermost lanes
+const outline_width = 3
 const header_height = 96
 const line_height = 22
 const narrowest_sheet = 560
 
-const artwork: Html = embed "artwork.html"
+pub const program_name = "The Frog Never Turns Back"
+pub const artwork: Html = embed "artwork.html"
 
-const instructions: List<Text> = [
+pub const instructions: List<Text> = [
   "Number the pads in the order that the frog visits them, each exactly once.",
   "It jumps along a row or column to the next pad that's still afloat.",
   "A pad sinks behind it, so later jumps can cross the gap.",
   "It may go straight on or turn, but it never turns back.",
 ]
 
+// A pond to draw. `inset` is the water beyond the middles of the outermost cells, and `content` has
+// the middle of the top left cell at its origin.
+pub type Scene { pond: Pond, cell_size: Int, inset: Int, content: Html }
+
 // This isn't given the order, so it can't show it.
+fn puzzle_scene(puzzle: Puzzle, inset: Int) -> Scene {
+  content = pads(puzzle.pond, usual_cell_size, puzzle.numbers())
+  Scene { pond: puzzle.pond, cell_size: usual_cell_size, inset, content }
+}
+
+// A puzzle has no lanes, so it can do with less water. That lets two of eight columns share a row.
+pub fn compact_puzzle_scene(puzzle: Puzzle) -> Scene { puzzle_scene(puzzle, 40) }
+
+fn inset_for_lanes(cell_size: Int) -> Int { cell_size - clearance + shore }
+
 pub fn puzzle_svg(puzzle: Puzzle, caption: Str) -> Text {
   var footer = List<Html>()
   for index, line in instructions {
     footer.push("<text y='{index * line_height}' text-anchor='middle'>{line}</text>\n")
   }
 
-  scene = pads(puzzle.pond, usual_cell_size, puzzle.numbers())
-  sheet(puzzle.pond, usual_cell_size, caption, scene, footer)
+  sheet(puzzle_scene(puzzle, inset_for_lanes(usual_cell_size)), caption, footer)
+}
+
+pub fn key_scene(solved: Solved) -> Scene {
+  pond = solved.puzzle.pond
+  laid_out = arrows.lay_out(solved)
+  var content = pads(pond, laid_out.cell_size, pond.numbers_of(solved.order))
+
+  // The crossings go underneath, so that they don't cut through the other arrows' heads.
+  for jump in laid_out.arrows.sorted_by(each => each.lane == 0) {
+    content.add(arrow(jump.path(), jump.lane != 0))
+  }
+
+  Scene { pond, cell_size: laid_out.cell_size, inset: inset_for_lanes(laid_out.cell_size), content }
 }
 
 pub fn key_svg(solved: Solved, caption: Str) -> Text {
-  pond = solved.puzzle.pond
-  layout = arrows.lay_out(solved)
-  var scene = pads(pond, layout.cell_size, pond.numbers_of(solved.order))
-
-  // The crossings go underneath, so that they don't cut through the other arrows' heads.
-  for jump in layout.arrows.sorted_by(each => each.lane == 0) {
-    scene.add(arrow(jump.path(), jump.lane != 0))
-  }
-
-  var footer: List<Html> = [legend(0, false, "a jump")]
-  if solved.crossings() > 0 {
-    footer.push(legend(1, true, "a jump across pads that have sunk"))
-  }
-
-  sheet(pond, layout.cell_size, "Key: {caption}", scene, footer)
+  var footer: List<Html> = [legend(0, false)]
+  if solved.crossings() > 0 { footer.push(legend(1, true)) }
+  sheet(key_scene(solved), "Key: {caption}", footer)
 }
 
 // Crossings are dashed as well as orange, so that they stand out in black and white.
-fn arrow(path: Str, is_crossing: Bool) -> Html {
+pub fn arrow(path: Str, is_crossing: Bool) -> Html {
   if is_crossing {
     "<path d='{path}' fill='none' stroke='#d4570f' stroke-width='2.5' stroke-dasharray='7 3' marker-end='url(#leap)'/>\n"
   } else {
@@ -59,31 +76,53 @@ fn arrow(path: Str, is_crossing: Bool) -> Html {
   }
 }
 
-fn legend(line: Int, is_crossing: Bool, meaning: Str) -> Html {
-  y = line * line_height
-  "<text x='-80' y='{y}'>{meaning}</text>{arrow("M-140,{y - 4} h40", is_crossing)}"
+pub fn arrow_meaning(is_crossing: Bool) -> Str {
+  if is_crossing { "a jump across pads that have sunk" } else { "a jump" }
 }
 
-// `scene` is drawn with the middle of the top left cell at its origin. `footer` has a line in each
-// item, and its origin is below the middle of the pond.
-fn sheet(pond: Pond, cell_size: Int, caption: Str, scene: Html, footer: [Html]) -> Text {
-  inset = cell_size - clearance + shore
-  pond_width = (pond.width() - 1) * cell_size + 2 * inset
-  pond_height = (pond.height() - 1) * cell_size + 2 * inset
+fn legend(line: Int, is_crossing: Bool) -> Html {
+  y = line * line_height
+  "<text x='-80' y='{y}'>{arrow_meaning(is_crossing)}</text>{arrow("M-140,{y - 4} h40", is_crossing)}"
+}
+
+fn Scene.water_width(self) -> Int { (@pond.width() - 1) * @cell_size + 2 * @inset }
+fn Scene.water_height(self) -> Int { (@pond.height() - 1) * @cell_size + 2 * @inset }
+
+// This includes the water's outline, half of which lies outside the water.
+pub fn Scene.extent(self) -> Extent {
+  Extent { width: @water_width() + outline_width, height: @water_height() + outline_width }
+}
+
+// Puts the top left corner of the extent at the origin.
+pub fn Scene.draw(self) -> Html {
+  half = "{F64(outline_width) / 2.0}"
+  "<g transform='translate({half} {half})'>\n{@draw_at(0, 0)}\n</g>"
+}
+
+fn Scene.draw_at(self, left: Int, top: Int) -> Html {
+  """
+    <rect x="{left}" y="{top}" width="{@water_width()}" height="{@water_height()}" rx="34" fill="#dff1f8" stroke="#8fc2d6" stroke-width="{outline_width}"/>
+    <g transform="translate({left + @inset} {top + @inset})" text-anchor="middle" font-family="Helvetica, Arial, sans-serif" font-weight="bold">
+    {guides(@pond, @cell_size)}{@content}</g>
+    """
+}
+
+// `footer` has a line in each item, and its origin is below the middle of the pond.
+fn sheet(scene: Scene, caption: Str, footer: [Html]) -> Text {
+  pond_width = scene.water_width()
+  pond_height = scene.water_height()
   width = max(pond_width + 2 * margin, narrowest_sheet)
   left = (width - pond_width) / 2
   footer_top = header_height + pond_height + margin + 6
   height = footer_top + footer.size * line_height + 6
   svg: Html = """
     <svg xmlns="http://www.w3.org/2000/svg" width="{width}" height="{height}" viewBox="0 0 {width} {height}" font-family="Georgia, 'DejaVu Serif', serif" fill="#1d3b2a">
-    <title>The Frog Never Turns Back</title>
+    <title>{program_name}</title>
     {artwork}
     <rect width="{width}" height="{height}" fill="#fff"/>
-    <text x="{width / 2}" y="50" text-anchor="middle" font-size="28" font-weight="bold">The Frog Never Turns Back</text>
+    <text x="{width / 2}" y="50" text-anchor="middle" font-size="28" font-weight="bold">{program_name}</text>
     <text x="{width / 2}" y="77" text-anchor="middle" font-size="15" font-style="italic">{caption}</text>
-    <rect x="{left}" y="{header_height}" width="{pond_width}" height="{pond_height}" rx="34" fill="#dff1f8" stroke="#8fc2d6" stroke-width="3"/>
-    <g transform="translate({left + inset} {header_height + inset})" text-anchor="middle" font-family="Helvetica, Arial, sans-serif" font-weight="bold">
-    {guides(pond, cell_size)}{scene}</g>
+    {scene.draw_at(left, header_height)}
     <g transform="translate({width / 2} {footer_top})" font-size="13">
     {footer}</g>
     </svg>
