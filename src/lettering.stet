@@ -89,7 +89,7 @@ pub fn fit(text: Str, take font: Font, room: Area) -> Lettering {
 
 fn Lettering.line_height(self) -> Int { usual_line_height + 2 * @overhang }
 pub fn Lettering.height(self) -> Int { @font.scaled(@lines.size * @line_height()) }
-fn Lettering.width(self) -> Int { @font.scaled(@lines.map(line => line.width).max() else 0) }
+pub fn Lettering.width(self) -> Int { @font.scaled(@lines.map(line => line.width).max() else 0) }
 
 // Centers the lines at the top of the room.
 pub fn Lettering.draw(self, room: Area) -> Html {
@@ -110,6 +110,4 @@ pub fn Lettering.draw(self, room: Area) -> Html {
 
 pub fn write(text: Str, font: Font, room: Area) -> Html { fit(text, font, room).draw(room) }
 
-pub fn millimeters(micrometers: Size) -> Text {
-  "{micrometers / 1000}.{(micrometers % 1000).zero_pad(3)}"
-}
+pub fn millimeters(micrometers: Int) -> Text { "{F64(micrometers) / 1000.0}" }

@@ -32,5 +32,5 @@ test "nothing of a text is lost but white space" (text: Text, times: u8) {
 
 test "a line is escaped, centered and held to its width" {
   expect write("<a&", Font { size: 4_000 }, room).text()
-    == "<text x='30.000' y='24.200' text-anchor='middle' font-size='4.000' font-weight='normal' textLength='8.160' lengthAdjust='spacingAndGlyphs'>&lt;a&amp;</text>\n"
+    == "<text x='30' y='24.2' text-anchor='middle' font-size='4' font-weight='normal' textLength='8.16' lengthAdjust='spacingAndGlyphs'>&lt;a&amp;</text>\n"
 }
