@@ -1,0 +1,95 @@
+import ./frame { Paper }
+import ./layout { TooLarge }
+import ./notation
+import ./pond { Cell, Pond }
+import ./puzzle { Clue, Puzzle }
+import ./reader
+import ./verdict { Budget }
+
+fn entry_of(puzzle: Puzzle) -> Entry {
+  var budget = Budget(10_000)
+  :one(solved) = verdict.judge(puzzle, edit budget) else panic("no order")
+  Entry { solved, source: :made(:expert, u64.max_value(), 0) }
+}
+
+// The frog goes along the top row, and down the last column.
+fn corner(width: Int, height: Int) -> Entry {
+  var cells: List<Cell> = [Cell { x: 0, y: 0 }]
+  cells.push_unique(Cell { x: width - 1, y: 0 })
+  cells.push_unique(Cell { x: width - 1, y: height - 1 })
+  entry_of(Puzzle { pond: Pond(cells), start: 0 })
+}
+
+// Reads the book back, and returns how many puzzles or keys are on each page.
+fn counts(entries: [Entry], per_page: Size, paper: Paper = :a4, title: Str = "Frogs") -> List<Int> {
+  pages = Pages(copy entries, Frame(paper, title), per_page)
+  var listing = List<Text>()
+  for at, entry in entries {
+    listing.push("{entry.heading(at + 1)}\n{notation.puzzle_text(entry.solved.puzzle)}")
+  }
+
+  reader.expect_book_of(listing.join("\n"), List.filled_by(pages.count(), at => pages.svg(at + 1)))
+}
+
+test "small puzzles fill their pages, and keys go six to a page" {
+  (per_page, expected) = each(
+    (1, "[1, 1, 1, 1, 1, 1, 1, 6, 1]"),
+    (2, "[2, 2, 2, 1, 6, 1]"),
+    (4, "[4, 3, 6, 1]"),
+    (6, "[6, 1, 6, 1]"),
+  )
+  expect "{counts(List.filled(7, corner(5, 5)), per_page, each(Paper.all))}" == expected
+}
+
+test "the largest hard puzzles go four to a page, and the largest expert ones two" {
+  expect counts(List.filled(8, corner(8, 8)), 4) == [4, 4, 6, 2]
+  expect counts(List.filled(4, corner(10, 10)), 4) == [1, 2, 1, 4]
+}
+
+test "a puzzle that needs a whole page leaves page 1 to the rules" {
+  expect counts([corner(16, 21)], 4) == [0, 1, 1]
+}
+
+test "a puzzle that's larger than that is refused" {
+  expect counts([corner(2, 2), each(corner(17, 1), corner(1, 23))], 4) fails TooLarge {
+    at: 1,
+    kind: :puzzle,
+  }
+}
+
+test "so is a key whose lanes spread its pads too far" {
+  // The frog weaves up and down twelve columns, further each time, so it keeps crossing the middle.
+  var cells = List<Cell>()
+  for turn in 0..10 {
+    for x in 0..12 by 2 {
+      top = if x == 0 { 10 - turn } else { 9 - turn }
+      cells += [Cell { x, y: top }, Cell { x, y: 11 + turn }]
+      cells += [Cell { x: x + 1, y: 11 + turn }, Cell { x: x + 1, y: 9 - turn }]
+    }
+  }
+
+  clues = List.filled_by(cells.size, step => Clue { step, pad: step })
+  expect counts([entry_of(Puzzle { pond: Pond(cells), start: 0, clues })], 4) fails TooLarge {
+    at: 0,
+    kind: :key,
+  }
+}
+
+type Side = Int where 1 <= it <= 16
+type Sides = List<(Side, Side)> where 1 <= it.size <= 8
+
+test "any ponds and any title make a sound book" (
+  sides: Sides,
+  paper: Paper,
+  title: Text,
+  pick: u8,
+) {
+  per_page = [1, 2, 4, 6][pick % 4]
+  found = counts(
+    sides.map(((width, height)) => corner(width, height)),
+    per_page,
+    paper,
+    title.repeat(pick / 4),
+  )
+  expect found[1..].all(count => count > 0)
+}
