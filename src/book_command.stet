@@ -57,6 +57,44 @@ fn add_new_puzzles(edit puzzles: Collection, wishes: Book, seed: u64, effort: In
   }
 }
 
+fn lay_out(entries: [Entry], wishes: Book) -> Pages {
+  frame = Frame(wishes.paper, wishes.title?.text() else picture.program_name)
+  Pages(copy entries, frame, wishes.per_page) catch TooLarge { at, kind } {
+    name = if entries[at].source is :file(file) { file } else { entries[at].heading(at + 1) }
+    least = if kind is :puzzle { 7 } else { 5 }
+    fail Failure.bad_input(
+      "{name}: the {kind.name} doesn't fit on a page with pads {least} mm across"
+    )
+  }
+}
+
+fn refuse_unless_empty(folder: cli.File) {
+  names = io.list_names(folder.path()) catch io.Error { reason: :missing, .. } { return }
+  if not names.is_empty() { fail Failure.bad_input("{folder} isn't empty") }
+}
+
+// Replaces no file, even if another program is filling the folder. If it can't save the whole book,
+// it removes its part, which would get the folder refused next time.
+fn save_book(folder: Path, book_pages: Pages) {
+  io.make_folders(folder)
+  var saved = List<Text>()
+  {
+    for number in 1..=book_pages.count() {
+      io.save_new("{folder}/{pages.file_name(number)}", book_pages.svg(number))
+      saved.push(pages.file_name(number))
+    }
+
+    io.save_new("{folder}/book.html", book_pages.html())
+  } catch failure {
+    // The first failure is the one to report.
+    for name in saved {
+      io.remove("{folder}/{name}") catch _ {}
+    }
+
+    fail failure
+  }
+}
+
 fn print_puzzles(entries: [Entry]) {
   io.with_stdout(add => {
     for at, entry in entries {
@@ -73,6 +111,11 @@ fn print_puzzles(entries: [Entry]) {
 }
 
 fn book(files: [cli.FileOrDash], wishes: Book, options: Options) {
+  // A book that's refused or given up prints nothing and saves nothing.
+  claim if fails Failure(_) { save_book never called and print_puzzles never called }
+  claim before print_puzzles(_) { save_book returned _ }
+  claim never uses files except [read_input, io.list_names, save_book]
+
   if options.puzzle is not none or options.key is not none {
     fail Failure.bad_input("book saves its own pages, and takes no --puzzle or --key")
   }
@@ -83,10 +126,22 @@ fn book(files: [cli.FileOrDash], wishes: Book, options: Options) {
     )
   }
 
+  refuse_unless_empty(wishes.out)
   var puzzles = read_own_puzzles(files, options)
+
+  // Making puzzles can take minutes, so a file that's too large is refused first.
+  _ = lay_out(puzzles.entries, wishes)
+
   seed = wishes.seed else fresh_seed()
   add_new_puzzles(edit puzzles, wishes, seed, options.effort)
   entries = puzzles.in_book_order()
+  book_pages = lay_out(entries, wishes)
+
+  // The folder may have been filled in the meantime.
+  refuse_unless_empty(wishes.out)
+  save_book(wishes.out.path(), book_pages)
   print_puzzles(entries)
-  io.print_error("seed {seed}: {entries.size.with_noun("puzzle", "puzzles")}")
+  io.print_error(
+    "seed {seed}: {entries.size.with_noun("puzzle", "puzzles")}, {book_pages.count()} pages"
+  )
 }

@@ -1,5 +1,6 @@
 // These tests run the real main on a simulated machine.
-import server/scenarios { CommandResult, run_command, write_file }
+import server/scenarios { CommandResult, read_file, run_command, write_file }
+import ./reader
 
 const own_files: List<(Text, Text)> = [
   ("mine.txt", ". 1 . o o\no o . o .\n. 5 . . o\n. o . o .\n"),
@@ -16,16 +17,38 @@ fn with_files(scene: fn()) {
   })
 }
 
-fn run_book(arguments: Str) -> CommandResult { run_command("book {arguments}") }
+fn saved_pages(folder: Str) -> List<Text> {
+  var svgs = List<Text>()
+  while read_file("{folder}/page-{(svgs.size + 1).zero_pad(3)}.svg") is some(svg) { svgs.push(svg) }
+  svgs
+}
+
+// Expects the pages to show what's printed.
+fn run_book(arguments: Str, folder: Str = "b") -> CommandResult {
+  result = run_command("book --out {folder} {arguments}")
+  expect result.exit_code == 0
+  _ = reader.expect_book_of(result.stdout, saved_pages(folder))
+  result
+}
 
 fn expect_refused(arguments: Str, exit_code: u8, message: Str) {
-  expect run_book(arguments) == CommandResult { exit_code, stderr: "frog: {message}\n" }
+  expect run_command("book --out b {arguments}")
+    == CommandResult { exit_code, stderr: "frog: {message}\n" }
+  expect run_command("solve b").stderr == "frog: \"b\": no such file or folder\n"
 }
 
 test "a book lists its puzzles by level, under their headings" with scenarios {
   with_files(() => {
-    result = run_book("--medium 1 --easy 2 --seed 1")
-    expect result.exit_code == 0 and result.stderr == "seed 1: 3 puzzles\n"
+    result = run_book(
+      `--medium 1 --easy 2 --seed 1 --title "Tom & Jo's <Pond>" --paper letter --per-page 2`
+    )
+    expect result.stderr == "seed 1: 3 puzzles, 3 pages\n"
+    expect reader.expect_book_of(result.stdout, saved_pages("b")) == [2, 1, 3]
+    for svg in saved_pages("b") {
+      expect svg.contains(`width="215.9mm"`)
+        and svg.contains(">Tom &amp; Jo&#39;s &lt;Pond&gt;</text>")
+    }
+
     expect result.stdout == """
       Puzzle 1: 10 pads, easy, seed 1
        .  o  o  o
@@ -63,7 +86,7 @@ test "each is the puzzle that make prints for its seed and effort" with scenario
     expect run_book("{arguments} --effort {effort}").stdout == expected.join("\n")
 
     // Seed 11 is one of the few whose puzzle depends on the effort.
-    expect effort == 1 or run_book(arguments).stdout != expected[0]
+    expect effort == 1 or run_book(arguments, "other").stdout != expected[0]
   })
 }
 
@@ -130,5 +153,79 @@ test "a puzzle that may not need all its numbers is pointed out" with scenarios 
       expect run_command("").stderr
         == "Puzzle 2: 3 of the numbers may not be needed. A higher --effort may tell.\n"
     },
+  )
+}
+
+test "by default, a page is A4, and has four puzzles under the program's name" with scenarios {
+  with_files(() => {
+    result = run_book("--easy 3 -s 1 a.txt b.txt", "new/deep")
+    svgs = saved_pages("new/deep")
+    expect reader.expect_book_of(result.stdout, svgs) == [4, 1, 5]
+    expect svgs.all(
+      svg => svg.contains(`width="210mm"`) and svg.contains(">The Frog Never Turns Back</text>")
+    )
+    html = read_file("new/deep/book.html") else panic("no book.html")
+    expect html.lines().filter_map(line => line.cut_text("<img src='").1?.cut('\'').0)
+      == ["page-001.svg", "page-002.svg", "page-003.svg"]
+  })
+}
+
+test "the seed that's reported makes the same files again" with scenarios {
+  with_files(() => {
+    first = run_book("--easy 1 --title -x-")
+    seed = first.stderr.trim_prefix("seed ").cut(':').0
+    expect run_book("--easy 1 --title -x- --seed {seed}", "c") == first
+    expect saved_pages("c") == saved_pages("b")
+    expect read_file("c/book.html") == read_file("b/book.html")
+  })
+}
+
+test "a folder that isn't empty is refused, and left as it was" with scenarios {
+  with_files(() => {
+    _ = run_book("a.txt")
+    before = saved_pages("b")
+    expect run_command("book --out b --easy 1 --seed 9")
+      == CommandResult { exit_code: 2, stderr: "frog: b isn't empty\n" }
+    expect saved_pages("b") == before
+
+    onto_file = run_command("book --out a.txt b.txt")
+    expect onto_file.exit_code == 2
+      and onto_file.stdout == ""
+      and read_file("a.txt") == "1 o o\n. . o\n"
+  })
+}
+
+test "a file that's too large for a page is refused by name" with scenarios {
+  with_files(() => {
+    write_file("long.txt", "1" + " o".repeat(48) + "\n")
+    expect_refused(
+      "--easy 1 --seed 1 a.txt long.txt",
+      2,
+      "long.txt: the puzzle doesn't fit on a page with pads 7 mm across",
+    )
+  })
+}
+
+test "an option that's out of range is refused" with scenarios {
+  with_files(() => {
+    options = each(
+      "--out b --per-page 3",
+      "--out b --per-page 0",
+      "--out b --paper a5",
+      "--out b --easy -1",
+      "",
+    )
+    result = run_command("book a.txt {options}")
+    expect result.exit_code == 2 and result.stdout == "" and saved_pages("b").is_empty()
+  })
+}
+
+test "of two books that are made at once in a folder, one is whole and the other is refused"
+    with scenarios {
+  with_files(
+    () => scenarios.check_concurrent(
+      "book --out b a.txt",
+      "book --out b b.txt mine.txt --per-page 1",
+    )
   )
 }

@@ -111,3 +111,39 @@ pub fn Frame.page_svg(self, number: Int, content: Html) -> Text {
 
   svg.xml()
 }
+
+// The images keep their own size. Half of each one's bottom margin is cropped, so that rounding
+// can't spill it onto a second sheet.
+pub fn Frame.html(self, files: [Text]) -> Text {
+  var sheets = List<Html>()
+  for at, file in files {
+    sheets.push("<div><img src='{file}' alt='Page {at + 1}'></div>\n")
+  }
+
+  size: Html = match @paper {
+    :a4 => "<style>@page \{ size: A4 portrait }</style>"
+    :letter => "<style>@page \{ size: letter portrait }</style>"
+  }
+
+  html: Html = """
+    <!doctype html>
+    <html lang="en">
+    <meta charset="utf-8">
+    <title>{@title}</title>
+    {size}
+    <style>
+    @page \{ margin: 0 }
+    body \{ margin: 0 }
+    img \{ display: block; margin: auto }
+    @media print \{
+      div + div \{ break-before: page }
+      div \{ overflow: hidden }
+      img \{ margin-bottom: -6mm }
+    }
+    </style>
+    {sheets}</html>
+
+    """
+
+  html.into_text()
+}

@@ -8,9 +8,12 @@ import ./collection { Collection, Entry, OutOfSeeds, Repeat }
 import ./contest
 import ./drawing
 import ./fitter
+import ./frame { Frame, Paper }
+import ./layout { TooLarge }
 import ./level { Level }
 import ./notation
 import ./obstacle { Request }
+import ./pages { Pages }
 import ./picture
 import ./puzzle { Puzzle }
 import ./verdict { Budget, Solved }
@@ -53,14 +56,22 @@ data Fit {
 Fit is cli.Cli { level as "-l --level", seed as "-s --seed" }
 
 data Book {
-  easy: u32 = 0,    // how many easy puzzles
-  medium: u32 = 0,  // how many medium puzzles
-  hard: u32 = 0,    // how many hard puzzles
-  expert: u32 = 0,  // how many expert puzzles
-  seed: u64?,       // the first seed to try at each level
+  out: cli.File,        // save the pages in this folder, which has to be empty or missing
+  easy: u32 = 0,        // how many easy puzzles
+  medium: u32 = 0,      // how many medium puzzles
+  hard: u32 = 0,        // how many hard puzzles
+  expert: u32 = 0,      // how many expert puzzles
+  seed: u64?,           // the first seed to try at each level
+  title: cli.AnyText?,  // what to put at the top of each page
+  paper: Paper = :a4,
+  per_page: PerPage = 4,  // how many puzzles to put on a page
 }
 
-Book is cli.Cli { seed as "-s --seed" }
+Book is cli.Cli {
+  out as "--out FOLDER", seed as "-s --seed", paper as "--paper"
+}
+
+type PerPage = u8 where it is 1 | 2 | 4 | 6, "has to be 1, 2, 4 or 6"
 
 type Count = u32 where it >= 1, "has to be at least 1"
 

@@ -79,6 +79,13 @@ pub fn Pages.svg(self, number: Int) -> Text {
   @frame.page_svg(number, content)
 }
 
+pub fn file_name(number: Int) -> Text { "page-{number.zero_pad(3)}.svg" }
+
+// A browser prints this as the pages, one to a sheet.
+pub fn Pages.html(self) -> Text {
+  @frame.html(List.filled_by(@count(), at => file_name(at + 1)))
+}
+
 fn Pages.puzzles_on(self, page: Page, has_rules: Bool) -> Html {
   var content: Html = if has_rules { @frame.rules() } else { "" }
   for offset, slot in page.slots {
