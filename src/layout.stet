@@ -26,7 +26,7 @@ spec fn Area.precedes(self, other: Area) -> Bool {
 
 // A pad is 52 pixels across, so these scales make a puzzle's 7 to 20 mm, and a key's 5 to 10 mm.
 pub table Kind | least_scale: Size | most_scale: Size | label_height: Size {
-  puzzle       | 135               | 384              | 9_000
+  puzzle       | 135               | 384              | 11_000
   key          | 97                | 192              | 5_000
 }
 

@@ -14,13 +14,13 @@ test "a page takes fewer only at the end, or where the pads would be too small" 
 }
 
 test "a pond may just fill the page, but no more" {
-  expect counts([Extent { width: 1377, height: 1844 }], 1) == [1]
-  large = each(Extent { width: 1378, height: 83 }, Extent { width: 83, height: 1845 })
+  expect counts([Extent { width: 1377, height: 1829 }], 1) == [1]
+  large = each(Extent { width: 1378, height: 83 }, Extent { width: 83, height: 1830 })
   expect counts([square(83), large], 4) fails TooLarge { at: 1, .. }
 }
 
 test "the first page is left empty if the first pond needs a whole one" {
-  expect counts([Extent { width: 83, height: 1844 }], 4, area.below(20_000)) == [0, 1]
+  expect counts([Extent { width: 83, height: 1829 }], 4, area.below(20_000)) == [0, 1]
 }
 
 test "a row is left short if that lets two tall ponds stand side by side" {
@@ -45,7 +45,7 @@ fn fit_when_split(ponds: [Extent], breaks: Int) -> Bool {
   var right = 0, top = 0, bottom = 0
   for at, pond in ponds {
     right += max(pond.width * 135, 27_000)
-    bottom = max(bottom, top + 9_000 + pond.height * 135)
+    bottom = max(bottom, top + 11_000 + pond.height * 135)
     if right > area.width or bottom > area.height { return false }
     right += 4_000
     if (breaks >> at) & 1 == 1 {

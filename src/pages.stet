@@ -8,8 +8,8 @@ import ./picture { Scene }
 
 const keys_per_page = 6
 const heading_font = Font { size: 3_400, is_bold: true }
-const heading_height = 4_800
 const pointer_font = Font { size: 2_800 }
+const pointer_height = 4_000
 
 pub type Pages {
   frame: Frame,
@@ -90,16 +90,11 @@ fn Pages.puzzles_on(self, page: Page, has_rules: Bool) -> Html {
   var content: Html = if has_rules { @frame.rules() } else { "" }
   for offset, slot in page.slots {
     at = page.first + offset
-    label = Area { ..slot, height: Kind.puzzle.label_height }
-    var words = heading(@entries[at].heading(at + 1), slot)
-    words.add(
-      lettering.write(
-        "Answer on page {@answer_page(at)}",
-        pointer_font,
-        label.below(heading_height),
-      )
-    )
-    content.add(figure(words, @puzzles[at], page.scale, slot.below(label.height)))
+    heading_room = Area { ..slot, height: Kind.puzzle.label_height - pointer_height }
+    pointer_room = Area { ..slot.below(heading_room.height), height: pointer_height }
+    var label = heading(@entries[at].heading(at + 1), heading_room)
+    label.add(lettering.write("Answer on page {@answer_page(at)}", pointer_font, pointer_room))
+    content.add(figure(label, @puzzles[at], page.scale, slot.below(Kind.puzzle.label_height)))
   }
 
   content
@@ -113,15 +108,17 @@ fn Pages.keys_on(self, page: Page) -> Html {
 
   for offset, slot in page.slots {
     at = page.first + offset
-    words = heading("Key: Puzzle {at + 1}", slot)
-    content.add(figure(words, @keys[at], page.scale, slot.below(Kind.key.label_height)))
+    label = heading("Key: Puzzle {at + 1}", Area { ..slot, height: Kind.key.label_height })
+    content.add(figure(label, @keys[at], page.scale, slot.below(Kind.key.label_height)))
   }
 
   content
 }
 
-fn heading(text: Str, slot: Area) -> Html {
-  lettering.write(text, heading_font, Area { ..slot, height: heading_height })
+// It stands at the bottom of its room, which may have space for a second line.
+fn heading(text: Str, room: Area) -> Html {
+  fitted = lettering.fit(text, heading_font, room)
+  fitted.draw(room.below(room.height - fitted.height()))
 }
 
 // Centers the pond at the top of the room.

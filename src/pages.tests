@@ -41,6 +41,13 @@ test "small puzzles fill their pages, and keys go six to a page" {
   expect "{counts(List.filled(7, corner(5, 5)), per_page, each(Paper.all))}" == expected
 }
 
+test "a long heading over a narrow puzzle takes two lines, and stays large enough to read" {
+  svg = Pages(List.filled(6, corner(3, 6)), Frame(:a4, ""), 6).svg(1)
+  sizes =
+    svg.lines().filter_map(line => line.cut_text("middle' font-size='").1?.cut('\'').0.to_float())
+  expect svg.count(">Puzzle") == 6 and sizes.size == 4 + 6 * 3 + 1 and sizes.all(size => size > 2.3)
+}
+
 test "the largest hard puzzles go four to a page, and the largest expert ones two" {
   expect counts(List.filled(8, corner(8, 8)), 4) == [4, 4, 6, 2]
   expect counts(List.filled(4, corner(10, 10)), 4) == [1, 2, 1, 4]
