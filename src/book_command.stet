@@ -77,17 +77,21 @@ fn refuse_unless_empty(folder: cli.File) {
 // it removes its part, which would get the folder refused next time.
 fn save_book(folder: Path, book_pages: Pages) {
   io.make_folders(folder)
-  var saved = List<Text>()
+  var begun = List<Text>()
   {
     for number in 1..=book_pages.count() {
+      begun.push(pages.file_name(number))
       io.save_new("{folder}/{pages.file_name(number)}", book_pages.svg(number))
-      saved.push(pages.file_name(number))
     }
 
+    begun.push("book.html")
     io.save_new("{folder}/book.html", book_pages.html())
   } catch failure {
+    // A save can fail after its file has appeared, but a name that was taken is someone else's.
+    if failure.reason is :exists | :busy { _ = begun.pop() }
+
     // The first failure is the one to report.
-    for name in saved {
+    for name in begun {
       io.remove("{folder}/{name}") catch _ {}
     }
 

@@ -229,3 +229,13 @@ test "of two books that are made at once in a folder, one is whole and the other
     )
   )
 }
+
+test "if the disk fails part of the way, nothing is printed and no page is left" with scenarios {
+  with_files(() => {
+    scenarios.set_disk_fault(:error_after(each(0..6)), checks_next_run: false)
+    result = run_command("book --out b a.txt")
+    scenarios.set_disk_fault(:ok)
+    expect result.exit_code == 2 and result.stdout == ""
+    _ = run_book("a.txt")
+  })
+}
