@@ -49,9 +49,12 @@ fn read_own_puzzles(files: [cli.FileOrDash], options: Options) -> Collection {
 
 fn add_new_puzzles(edit puzzles: Collection, wishes: Book, seed: u64, effort: Int) {
   for level in Level.all {
+    earlier = puzzles.entries.size
     puzzles.add_level(level, wishes.count(level), seed, effort) catch OutOfSeeds { first_skipped } {
+      found =
+        (puzzles.entries.size - earlier).with_noun("{level.name} puzzle", "{level.name} puzzles")
       fail Failure.gave_up(
-        "{collection.most_skips} seeds in a row, from {first_skipped}, gave no new {level.name} puzzle. Try fewer puzzles or another --seed"
+        "found {found}, and then {collection.most_skips} seeds in a row, from {first_skipped}, gave no new one. Try fewer puzzles or another --seed"
       )
     }
   }

@@ -37,7 +37,8 @@ awk '/^Puzzle/ { close(file); file = "own/" $NF; if ($NF > 200) exit; next } { p
 "$PROGRAM" book --out skips --easy 1 --seed 2 own/* > listing 2> summary
 [ "$(head -n 1 listing)" = 'Puzzle 1: 10 pads, easy, seed 201' ] || fail "$(head -n 1 listing)"
 expect_refusal 3 --easy 1 --seed 1 own/*
-grep -q '200 seeds in a row, from 1,' message || fail "an unclear message: $(cat message)"
+grep -q 'found 0 easy puzzles, and then 200 seeds in a row, from 1,' message ||
+  fail "an unclear message: $(cat message)"
 
 # Where solve gives up, so does book.
 {
