@@ -148,7 +148,9 @@ fn book(files: [cli.FileOrDash], wishes: Book, options: Options) {
   refuse_unless_empty(wishes.out)
   save_book(wishes.out.path(), book_pages)
   print_puzzles(entries)
-  io.print_error(
-    "seed {seed}: {entries.size.with_noun("puzzle", "puzzles")}, {book_pages.count()} pages"
-  )
+  counts = [
+    entries.size.with_noun("puzzle", "puzzles"),
+    book_pages.count().with_noun("page", "pages"),
+  ]
+  io.print_error("seed {seed}: {counts.join(", ")}")
 }
