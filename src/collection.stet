@@ -98,6 +98,10 @@ fn Collection.add_next(edit self, level: Level, first: u64, effort: Int) -> u64 
 pub fn Collection.add_level(edit self, level: Level, count: Size, first_seed: u64, effort: Int) {
   claim if succeeds { @entries.size == (old @entries).size + count }
 
+  claim before Collection.add_next(_, tried_level, _, tried_effort) {
+    tried_level == level and tried_effort == effort
+  }
+
   // It begins with the first seed, and goes on from each seed that it took to the next.
   claim before Collection.add_next(_, _, first, _) {
     if Collection.add_next.calls.size == 0 {
