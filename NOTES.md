@@ -55,7 +55,11 @@ None.
 - A page's puzzles or keys stand in rows, in reading order, and are never turned. They share one
   size of pad, the largest that fits, up to 20 mm in puzzles and 10 mm in keys. A page takes fewer
   only if no way of splitting them into rows fits.
+- A book's puzzles have a narrower rim of water than a sheet's, so that more fit. Its keys share one
+  legend, at the foot of their page.
 - If the first puzzle fits a page, but not below the rules, page 1 has just the rules.
 - A long title wraps, which leaves less room for puzzles, and past four lines it shrinks. Any run of
-  spaces, tabs or line breaks in it is one space. A heading shrinks to fit above its puzzle.
+  spaces, tabs or line breaks in it is one space. Its lines move apart for up to 30 accents on one
+  letter. A heading shrinks or wraps to fit above its puzzle.
+- If a puzzle in a book may not need all its numbers, standard error says so, and gives its number.
 - If a page can't be saved, `book` exits with 2, and removes those that it had saved.
