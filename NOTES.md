@@ -1,7 +1,9 @@
 # Notes
 
 ## Open questions about the spec
-None.
+- What should `book --example` do if the book would also have the example as a puzzle? The ticket
+  doesn't say, but page 1 would give away that puzzle's answer, against rules 10 and 11. So for now
+  such a seed is skipped, as medium seed 40 is, and such a file is refused with 1.
 
 ## Rules that must always hold
 1. The answer starts on the marked pad, agrees with the revealed numbers, and visits every pad
@@ -21,12 +23,16 @@ None.
 9. When `make` says that no such puzzle exists, that's true.
 10. No puzzle in a book repeats another: their pads and starts never match after any turning or
     mirroring, once empty rows and columns are closed up. A seed is only skipped if `make` gives up
-    on it, or its puzzle repeats an earlier one or one of my files.
+    on it, or its puzzle repeats an earlier one or one of my files. The example, if there is one,
+    counts as the earliest.
 11. Each puzzle is on a book's pages once, whole, with exactly one order, and its own key is on the
-    page that it names. No puzzle page gives away an answer.
+    page that it names. No puzzle page gives away an answer, apart from the example's own.
 12. Nothing on a page is cut off, overlaps or comes within 12 mm of an edge. No pad is under 7 mm
-    across in a puzzle, or 5 mm in a key.
+    across in a puzzle, or 5 mm in a key or the example.
 13. A book that's refused or given up prints nothing and saves nothing.
+14. The example's numbers and arrows are a route that keeps the rules, and page 1 shows the same one
+    as standard output.
+15. Without `--example`, nothing about the example affects a book's output or files.
 
 ## Other rules
 - The frog's first jump may go in any direction. The start isn't counted as a revealed number.
@@ -50,14 +56,17 @@ None.
   be protected if it comes through a pipe, or as standard input that's partly read or open for writing.
 - No picture is saved for a puzzle that doesn't have exactly one order.
 - `book` checks its options, then the folder, then that each file solves, then that none repeats
-  another, and then that each fits a page. It reports the first fault, before it makes any puzzle.
+  another or the example, and then that each fits a page. It reports the first fault, before it
+  makes any puzzle.
 - A book's own files keep all their numbers, needed or not, as with `solve`. One of them may be `-`.
 - A page's puzzles or keys stand in rows, in reading order, and are never turned. They share one
   size of pad, the largest that fits, up to 20 mm in puzzles and 10 mm in keys. A page takes fewer
   only if no way of splitting them into rows fits.
 - A book's puzzles have a narrower rim of water than a sheet's, so that more fit. Its keys share one
   legend, at the foot of their page.
-- If the first puzzle fits a page, but not below the rules, page 1 has just the rules.
+- If the first puzzle fits a page, but not below the rules and any example, page 1 has just those.
+- The example is centered, with no puzzle beside it. Its pads are about 7 mm across in every book,
+  and its legend is at the foot of page 1.
 - A long title wraps, which leaves less room for puzzles, and past four lines it shrinks. Any run of
   spaces, tabs or line breaks in it is one space. Its lines move apart for up to 30 accents on one
   letter. A heading shrinks or wraps to fit above its puzzle.
