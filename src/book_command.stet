@@ -39,8 +39,13 @@ fn read_own_puzzles(files: [cli.FileOrDash], options: Options) -> Collection {
 
   var own = Collection()
   for at, entry in entries {
-    own.add(entry) catch Repeat { earlier } {
-      fail Failure.no_puzzle("{files[at].text()} repeats {files[earlier].text()}")
+    own.add(entry) catch repeat {
+      original: Text = match repeat {
+        Repeat { earlier } => files[earlier].text()
+        RepeatsExample { .. } => "the example, which would give its answer away"
+      }
+
+      fail Failure.no_puzzle("{files[at].text()} repeats {original}")
     }
   }
 

@@ -3,6 +3,7 @@ import ./builder { Plan }
 import ./clues { Trimmed }
 import ./level { Level }
 import ./likeness { Catalog, repeats }
+import ./puzzle { Puzzle }
 import ./verdict { Solved }
 
 pub const most_skips = 200
@@ -23,11 +24,22 @@ pub fn Entry.heading(self, number: Int) -> Text {
 // A new puzzle repeats the entry at this position.
 pub data Repeat { earlier: Size }
 
+pub data RepeatsExample {}
+
+// Whether there's an example, and showing it solved would give this puzzle's answer away.
+pub spec fn gives_away(example: Solved?, puzzle: Puzzle) -> Bool {
+  example is some(shown) and repeats(puzzle, shown.puzzle)
+}
+
 // `most_skips` seeds in a row were skipped, beginning with this one.
 pub data OutOfSeeds { first_skipped: u64 }
 
-// The entries are in the order that they were added.
-pub type Collection { pub readonly entries: List<Entry> = [], catalog: Catalog = Catalog() }
+// The entries are in the order that they were added. The example isn't one of them.
+pub type Collection {
+  pub readonly example: Solved?,
+  pub readonly entries: List<Entry> = [],
+  catalog: Catalog = Catalog(),
+}
   claim @catalog.puzzles == @entries.map(entry => entry.solved.puzzle)
   claim every later in 0..@entries.size {
     every earlier in 0..later {
@@ -35,12 +47,20 @@ pub type Collection { pub readonly entries: List<Entry> = [], catalog: Catalog =
     }
   }
 
-pub fn Collection.new() -> Collection { Collection {} }
+  claim every entry in @entries { not gives_away(@example, entry.solved.puzzle) }
+
+pub fn Collection.new(take example: Solved? = none) -> Collection { Collection { example } }
 
 pub fn Collection.add(edit self, take entry: Entry) {
   claim @entries == if succeeds { old @entries + [old entry] } else { old @entries }
   claim if fails Repeat { earlier } {
     earlier < @entries.size and repeats((old entry).solved.puzzle, @entries[earlier].solved.puzzle)
+  }
+
+  claim if fails RepeatsExample { .. } { gives_away(@example, (old entry).solved.puzzle) }
+
+  if @example is some(shown) and likeness.is_repeat_of(entry.solved.puzzle, shown.puzzle) {
+    fail RepeatsExample {}
   }
 
   if @catalog.find_repeat(entry.solved.puzzle) is some(earlier) { fail Repeat { earlier } }
@@ -54,11 +74,13 @@ fn usual_puzzle(level: Level, seed: u64, effort: Int) -> Trimmed? {
   builder.make(Plan { level, pads: level.pads, width, height }, seed, effort)
 }
 
-// Whether each of `count` seeds in a row gives no puzzle, or one that repeats an entry.
-spec fn may_skip(entries: [Entry], level: Level, first: u64, count: Int, effort: Int) -> Bool {
+// Whether each of `count` seeds in a row gives no puzzle, or one that repeats the example or an
+// entry.
+spec fn Collection.may_skip(self, level: Level, first: u64, count: Int, effort: Int) -> Bool {
   every step in 0..count {
     if usual_puzzle(level, first +% u64.wrap(step), effort) is some(made) {
-      any entry in entries { repeats(made.solved.puzzle, entry.solved.puzzle) }
+      gives_away(@example, made.solved.puzzle)
+        or any entry in @entries { repeats(made.solved.puzzle, entry.solved.puzzle) }
     }
   }
 }
@@ -68,24 +90,21 @@ spec fn may_skip(entries: [Entry], level: Level, first: u64, count: Int, effort:
 fn Collection.add_next(edit self, level: Level, first: u64, effort: Int) -> u64 {
   claim if succeeds {
     result -% first < 200
-      and may_skip(old @entries, level, first, Int(result -% first), effort)
+      and (old self).may_skip(level, first, Int(result -% first), effort)
       and usual_puzzle(level, result, effort) is some(made)
       and @entries
         == old @entries
           + [Entry { solved: made.solved, source: :made(level, result, made.doubtful.size) }]
   }
 
-  claim if fails { may_skip(@entries, level, first, 200, effort) }
+  claim if fails { @may_skip(level, first, 200, effort) }
 
   for skips in 0..most_skips {
-    invariant @entries == old @entries and may_skip(@entries, level, first, skips, effort)
+    invariant @entries == old @entries and @may_skip(level, first, skips, effort)
 
     seed = first +% u64(skips)
     made = usual_puzzle(level, seed, effort) else continue
-    @add(Entry {
-      solved: made.solved,
-      source: :made(level, seed, made.doubtful.size),
-    }) catch Repeat { .. } {
+    @add(Entry { solved: made.solved, source: :made(level, seed, made.doubtful.size) }) catch _ {
       continue
     }
 

@@ -1,3 +1,4 @@
+import ./example
 import ./model
 import ./notation
 import ./verdict { Budget }
@@ -33,6 +34,14 @@ test "or one of the user's, which are numbered last" {
   collection.add_level(:easy, 1, 4, 1)
   expect headings(collection)
     == ["Puzzle 1: 10 pads, easy, seed 5", "Puzzle 2: 10 pads", "Puzzle 3: 1 pad"]
+}
+
+test "or the example, which isn't listed" {
+  (shown, second_seed) = each((none, 40), (some(example.solved()), 41))
+  var collection = Collection(shown)
+  collection.add_level(:medium, 2, 39, 1)
+  expect headings(collection)
+    == ["Puzzle 1: 16 pads, medium, seed 39", "Puzzle 2: 16 pads, medium, seed {second_seed}"]
 }
 
 test "0 comes after the largest seed" {

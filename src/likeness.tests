@@ -5,7 +5,9 @@ import ./pond { Pond }
 fn is_found(puzzle: Puzzle, earlier: Puzzle) -> Bool {
   var catalog = Catalog()
   catalog.add(earlier)
-  catalog.find_repeat(puzzle) == 0
+  found = catalog.find_repeat(puzzle) == 0
+  expect is_repeat_of(puzzle, earlier) == found
+  found
 }
 
 fn is_repeat(text: Str, earlier: Str) -> Bool {
