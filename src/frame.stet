@@ -17,6 +17,10 @@ const title_font = Font { size: 5_000, is_bold: true }
 const tallest_title = 28_000
 const rules_font = Font { size: 3_600 }
 const rule_height = 5_100
+
+// This makes the example's pads about 7 mm across, like a small puzzle's.
+const example_height = 55_000
+
 const footer_font = Font { size: 3_000 }
 const footer_height = 4_200
 
@@ -33,6 +37,9 @@ pub type Frame {
     and is_within_margins(@footer, @paper)
   claim @header.bottom() < @body.top and @body.bottom() < @footer.top
   claim @lettered_title.height() <= @header.height
+
+  // However long the title, there's room for the rules and the example.
+  claim @body.height >= 200_000
 
 spec fn is_within_margins(area: Area, paper: Paper) -> Bool {
   (width, height) = if paper is :a4 { (210_000, 297_000) } else { (215_900, 279_400) }
@@ -62,6 +69,20 @@ pub fn Frame.below_rules(self) -> Area {
   claim @body.holds(result)
 
   @body.below(picture.instructions.size * rule_height + 2 * spacing)
+}
+
+pub fn Frame.example_room(self) -> Area {
+  claim @below_rules().holds(result)
+
+  Area { ..@below_rules(), height: example_height }
+}
+
+// Returns the room that page 1 has left for puzzles.
+pub fn Frame.first_body(self, has_example: Bool) -> Area {
+  claim @below_rules().holds(result)
+  claim if has_example { @example_room().bottom() < result.top } else { result == @below_rules() }
+
+  if has_example { @below_rules().below(example_height + 2 * spacing) } else { @below_rules() }
 }
 
 pub fn Frame.rules(self) -> Html {

@@ -1,19 +1,24 @@
-// A book's pages: the puzzles, and then their keys.
+// A book's pages: any example, the puzzles, and then their keys.
 import markup
 import ./collection { Entry }
+import ./example
 import ./frame { Frame }
-import ./layout { Area, Extent, Kind, Page, are_in_turn }
+import ./layout { Area, Extent, Kind, Page, are_arranged, are_in_turn }
 import ./lettering { Font, millimeters }
 import ./picture { Scene }
+import ./verdict { Solved }
 
 const keys_per_page = 6
 const heading_font = Font { size: 3_400, is_bold: true }
 const pointer_font = Font { size: 2_800 }
 const pointer_height = 4_000
 
+data PlacedExample { solved: Solved, key: Scene, scale: Size, slot: Area }
+
 pub type Pages {
   frame: Frame,
   per_page: Size,
+  example: PlacedExample?,
   entries: List<Entry>,
   puzzles: List<Scene>,
   keys: List<Scene>,
@@ -30,28 +35,50 @@ pub type Pages {
     page.is_filled(
       extents(@puzzles),
       :puzzle,
-      if at == 0 { @frame.below_rules() } else { @frame.body },
+      if at == 0 { @frame.first_body(@example is not none) } else { @frame.body },
       @per_page,
     )
   }
 
   claim every page in @key_pages { page.is_filled(extents(@keys), :key, @frame.body, 6) }
 
-fn extents(scenes: [Scene]) -> List<Extent> { scenes.map(scene => scene.extent()) }
-
-// Fails with layout.TooLarge if a puzzle or a key doesn't fit a page.
-pub fn Pages.new(take entries: List<Entry>, take frame: Frame, per_page: Size) -> Pages {
-  require per_page >= 1
-  claim if succeeds {
-    result.entries == old entries and result.per_page == per_page
+  // The example is drawn as a key, and has a room of its own.
+  claim if @example is some(placed) {
+    placed.key == picture.key_scene(placed.solved)
+      and are_arranged([placed.key.extent()], :key, @frame.example_room(), placed.scale, [
+        placed.slot,
+      ])
   }
 
+fn extents(scenes: [Scene]) -> List<Extent> { scenes.map(scene => scene.extent()) }
+
+fn place_example(take solved: Solved, room: Area) -> PlacedExample {
+  key = picture.key_scene(solved)
+  found = layout.arrange([key.extent()], :key, room) else panic("the example fits its room")
+  PlacedExample { solved, key, scale: found.scale, slot: found.slots[0] }
+}
+
+// Fails with layout.TooLarge if a puzzle or a key doesn't fit a page.
+pub fn Pages.new(
+  take entries: List<Entry>,
+  take frame: Frame,
+  per_page: Size,
+  shown: Solved? = none,
+) -> Pages {
+  require per_page >= 1
+  claim if succeeds {
+    result.entries == old entries
+      and result.per_page == per_page
+      and result.example?.solved == shown
+  }
+
+  placed = shown.map(solved => place_example(solved, frame.example_room()))
+  first_body = frame.first_body(placed is not none)
   puzzles = entries.map(entry => picture.compact_puzzle_scene(entry.solved.puzzle))
-  puzzle_pages =
-    layout.paginate(extents(puzzles), :puzzle, frame.below_rules(), frame.body, per_page)
+  puzzle_pages = layout.paginate(extents(puzzles), :puzzle, first_body, frame.body, per_page)
   keys = entries.map(entry => picture.key_scene(entry.solved))
   key_pages = layout.paginate(extents(keys), :key, frame.body, frame.body, keys_per_page)
-  Pages { frame, per_page, entries, puzzles, keys, puzzle_pages, key_pages }
+  Pages { frame, per_page, example: placed, entries, puzzles, keys, puzzle_pages, key_pages }
 }
 
 pub fn Pages.count(self) -> Size { @puzzle_pages.size + @key_pages.size }
@@ -86,8 +113,19 @@ pub fn Pages.html(self) -> Text {
   @frame.html(List.filled_by(@count(), at => file_name(at + 1)))
 }
 
-fn Pages.puzzles_on(self, page: Page, has_rules: Bool) -> Html {
-  var content: Html = if has_rules { @frame.rules() } else { "" }
+// What page 1 has besides its puzzles.
+fn Pages.introduction(self) -> Html {
+  placed = @example else return @frame.rules()
+  Html.join([
+    @frame.rules(),
+    @frame.legend(false),
+    @frame.legend(true),
+    key_figure(example.heading(placed.solved), placed.key, placed.scale, placed.slot),
+  ])
+}
+
+fn Pages.puzzles_on(self, page: Page, is_first: Bool) -> Html {
+  var content: Html = if is_first { @introduction() } else { "" }
   for offset, slot in page.slots {
     at = page.first + offset
     heading_room = Area { ..slot, height: Kind.puzzle.label_height - pointer_height }
@@ -108,11 +146,15 @@ fn Pages.keys_on(self, page: Page) -> Html {
 
   for offset, slot in page.slots {
     at = page.first + offset
-    label = heading("Key: Puzzle {at + 1}", Area { ..slot, height: Kind.key.label_height })
-    content.add(figure(label, @keys[at], page.scale, slot.below(Kind.key.label_height)))
+    content.add(key_figure("Key: Puzzle {at + 1}", @keys[at], page.scale, slot))
   }
 
   content
+}
+
+fn key_figure(title: Str, key: Scene, scale: Size, slot: Area) -> Html {
+  label = heading(title, Area { ..slot, height: Kind.key.label_height })
+  figure(label, key, scale, slot.below(Kind.key.label_height))
 }
 
 // It stands at the bottom of its room, which may have space for a second line.

@@ -21,9 +21,19 @@ fn corner(width: Int, height: Int) -> Entry {
 }
 
 // Reads the book back, and returns how many puzzles or keys are on each page.
-fn counts(entries: [Entry], per_page: Size, paper: Paper = :a4, title: Str = "Frogs") -> List<Int> {
-  pages = Pages(copy entries, Frame(paper, title), per_page)
+fn counts(
+  entries: [Entry],
+  per_page: Size,
+  paper: Paper = :a4,
+  title: Str = "Frogs",
+  shown: Solved? = none,
+) -> List<Int> {
+  pages = Pages(copy entries, Frame(paper, title), per_page, shown)
   var listing = List<Text>()
+  if shown is some(solved) {
+    listing.push("Example: 16 pads\n{notation.order_text(solved.puzzle.pond, solved.order)}")
+  }
+
   for at, entry in entries {
     listing.push("{entry.heading(at + 1)}\n{notation.puzzle_text(entry.solved.puzzle)}")
   }
@@ -82,6 +92,26 @@ test "so is a key whose lanes spread its pads too far" {
   }
 }
 
+test "the example takes no puzzle's place in a page's count, and has no key" {
+  (per_page, expected) = each((1, "[1, 1, 1, 1, 1, 1, 6]"), (4, "[4, 2, 6]"), (6, "[6, 6]"))
+  found = counts(List.filled(6, corner(5, 5)), per_page, each(Paper.all), shown: example.solved())
+  expect "{found}" == expected
+}
+
+test "the puzzles get the room that the example leaves, or begin on page 2" {
+  shown = example.solved()
+  expect counts(List.filled(4, corner(8, 8)), 4, shown: shown) == [2, 2, 4]
+  expect counts([corner(16, 14)], 4, shown: shown) == [1, 1]
+  expect counts([corner(16, 15)], 4, shown: shown) == [0, 1, 1]
+  expect counts([corner(16, 21)], 4, shown: shown) == [0, 1, 1]
+}
+
+test "the example keeps its size under the longest title" {
+  frame = Frame(each(Paper.all), "Frogs ".repeat(each(0, 500)))
+  page = reader.view_of_page(Pages([corner(2, 2)], frame, 4, example.solved()).svg(1))
+  expect 6.8 < page.figures[0].pad_size < 7.2
+}
+
 type Side = Int where 1 <= it <= 16
 type Sides = List<(Side, Side)> where 1 <= it.size <= 8
 
@@ -90,6 +120,7 @@ test "any ponds and any title make a sound book" (
   paper: Paper,
   title: Text,
   pick: u8,
+  has_example: Bool,
 ) {
   per_page = [1, 2, 4, 6][pick % 4]
   found = counts(
@@ -97,6 +128,7 @@ test "any ponds and any title make a sound book" (
     per_page,
     paper,
     title.repeat(pick / 4),
+    if has_example { example.solved() } else { none },
   )
   expect found[1..].all(count => count > 0)
 }

@@ -267,10 +267,39 @@ fn is_last_rule(line: Str) -> Bool {
   line.ends_with("it never turns back.</text>") and not line.contains("'bold'")
 }
 
-// Expects these pages to have the puzzles that `book` listed, and then their keys. Returns how many
-// are on each page.
+// Expects page 1 to show this example between the rules and any puzzles, and to explain its arrows.
+fn expect_example(text: Str, page: PageView, svg: Str) {
+  (heading, grid) = text.cut('\n')
+  printed = view_of_text(grid else panic("a heading has no grid"))
+  shown = page.figures[0]
+  expect shown.label == heading and shown.pad_size >= 5.0
+  expect view_of_picture(shown.svg) == printed
+  expect_key_to(printed, shown.svg)
+
+  last_rule = svg.lines().first_where(line => is_last_rule(line)) else panic("no rules")
+  expect patch_of_line(last_rule).bottom < patch_of_line(lettered_lines(shown.svg)[0]).top
+  for puzzle in page.figures[1..] {
+    expect shown.water.bottom < patch_of_line(lettered_lines(puzzle.svg)[0]).top
+  }
+
+  expect page.words.contains("a jump a jump across pads that have sunk")
+  expect svg.lines().filter(line => line.contains("M0,0 h40")).map(line => line.contains("dash"))
+    == [false, true]
+}
+
+// Expects these pages to have the example and the puzzles that `book` listed, and then the puzzles'
+// keys. Returns how many puzzles or keys are on each page.
 pub fn expect_book_of(listing: Str, svgs: [Text]) -> List<Int> {
-  pages = svgs.map(svg => view_of_page(svg))
+  var pages = svgs.map(svg => view_of_page(svg))
+  var listed = listing.split_text("\n\n").map(part => copy part)
+
+  // Only the example may have arrows on a puzzle page.
+  var allowed_arrows = List<DrawnArrow>()
+  if listing.starts_with("Example") {
+    expect_example(listed.remove(0), pages[0], svgs[0])
+    allowed_arrows = arrows_of(pages[0].figures.remove(0).svg)
+  }
+
   var figures = List<(Int, Figure)>()
   for at, page in pages {
     expect page.words.ends_with("Page {at + 1}")
@@ -278,7 +307,6 @@ pub fn expect_book_of(listing: Str, svgs: [Text]) -> List<Int> {
     for figure in page.figures { figures.push((at + 1, figure)) }
   }
 
-  listed = listing.split_text("\n\n").map(part => copy part)
   expect figures.size == 2 * listed.size and figures[listed.size - 1].0 < figures[listed.size].0
   for at, text in listed {
     (heading, grid) = text.cut('\n')
@@ -286,7 +314,7 @@ pub fn expect_book_of(listing: Str, svgs: [Text]) -> List<Int> {
     ((page, puzzle), (key_page, key)) = (figures[at], figures[listed.size + at])
     expect puzzle.label == "{heading} Answer on page {key_page}"
     expect view_of_picture(puzzle.svg) == printed and puzzle.pad_size >= 7.0
-    expect arrows_of(svgs[page - 1]).is_empty()
+    expect arrows_of(svgs[page - 1]) == if page == 1 { allowed_arrows } else { [] }
     expect key.label == "Key: Puzzle {at + 1}" and key.pad_size >= 5.0
     expect_key_to(printed, key.svg)
   }
