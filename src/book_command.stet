@@ -29,7 +29,7 @@ fn solve_quietly(text: Str, effort: Int) -> Solved {
   }
 }
 
-fn read_own_puzzles(files: [cli.FileOrDash], options: Options) -> Collection {
+fn read_own_puzzles(files: [cli.FileOrDash], shown: Solved?, options: Options) -> Collection {
   var entries = List<Entry>()
   for file in files {
     text = read_input(file, options)
@@ -37,7 +37,7 @@ fn read_own_puzzles(files: [cli.FileOrDash], options: Options) -> Collection {
     entries.push(Entry { solved, source: :file(file.text()) })
   }
 
-  var own = Collection()
+  var own = Collection(shown)
   for at, entry in entries {
     own.add(entry) catch repeat {
       original: Text = match repeat {
@@ -65,9 +65,9 @@ fn add_new_puzzles(edit puzzles: Collection, wishes: Book, seed: u64, effort: In
   }
 }
 
-fn lay_out(entries: [Entry], wishes: Book) -> Pages {
+fn lay_out(entries: [Entry], shown: Solved?, wishes: Book) -> Pages {
   frame = Frame(wishes.paper, wishes.title?.text() else picture.program_name)
-  Pages(copy entries, frame, wishes.per_page) catch TooLarge { at, kind } {
+  Pages(copy entries, frame, wishes.per_page, shown) catch TooLarge { at, kind } {
     name = if entries[at].source is :file(file) { file } else { entries[at].heading(at + 1) }
     least = if kind is :puzzle { 7 } else { 5 }
     fail Failure.bad_input(
@@ -107,8 +107,12 @@ fn save_book(folder: Path, book_pages: Pages) {
   }
 }
 
-fn print_puzzles(entries: [Entry]) {
+fn print_puzzles(entries: [Entry], shown: Solved?) {
   io.with_stdout(add => {
+    if shown is some(solved) {
+      add("{example.heading(solved)}\n{notation.order_text(solved.puzzle.pond, solved.order)}\n")
+    }
+
     for at, entry in entries {
       if at > 0 { add("\n") }
       add("{entry.heading(at + 1)}\n{notation.puzzle_text(entry.solved.puzzle)}")
@@ -125,7 +129,7 @@ fn print_puzzles(entries: [Entry]) {
 fn book(files: [cli.FileOrDash], wishes: Book, options: Options) {
   // A book that's refused or given up prints nothing and saves nothing.
   claim if fails Failure(_) { save_book never called and print_puzzles never called }
-  claim before print_puzzles(_) { save_book returned _ }
+  claim before print_puzzles(_, _) { save_book returned _ }
   claim never uses files except [read_input, io.list_names, save_book]
 
   if options.puzzle is not none or options.key is not none {
@@ -139,20 +143,21 @@ fn book(files: [cli.FileOrDash], wishes: Book, options: Options) {
   }
 
   refuse_unless_empty(wishes.out)
-  var puzzles = read_own_puzzles(files, options)
+  shown = if wishes.example { example.solved() } else { none }
+  var puzzles = read_own_puzzles(files, shown, options)
 
   // Making puzzles can take minutes, so a file that's too large is refused first.
-  _ = lay_out(puzzles.entries, wishes)
+  _ = lay_out(puzzles.entries, shown, wishes)
 
   seed = wishes.seed else fresh_seed()
   add_new_puzzles(edit puzzles, wishes, seed, options.effort)
   entries = puzzles.in_book_order()
-  book_pages = lay_out(entries, wishes)
+  book_pages = lay_out(entries, shown, wishes)
 
   // The folder may have been filled in the meantime.
   refuse_unless_empty(wishes.out)
   save_book(wishes.out.path(), book_pages)
-  print_puzzles(entries)
+  print_puzzles(entries, shown)
   counts = [
     entries.size.with_noun("puzzle", "puzzles"),
     book_pages.count().with_noun("page", "pages"),

@@ -145,7 +145,10 @@ test "a puzzle that may not need all its numbers is pointed out" with scenarios 
   scenarios.run(
     () => {
       solved = solve_quietly("1 2\n4 3", 1)
-      print_puzzles([0, 3].map(doubtful => Entry { solved, source: :made(:easy, 1, doubtful) }))
+      print_puzzles(
+        [0, 3].map(doubtful => Entry { solved, source: :made(:easy, 1, doubtful) }),
+        none,
+      )
       0
     },
     autostart: false,
@@ -237,5 +240,136 @@ test "if the disk fails part of the way, nothing is printed and no page is left"
     scenarios.set_disk_fault(:ok)
     expect result.exit_code == 2 and result.stdout == ""
     _ = run_book("a.txt")
+  })
+}
+
+const example_listing = """
+  Example: 16 pads
+  12 13  6  5 14  .
+  11  .  7  . 15 16
+   1  2  3  4  .  .
+  10  9  8  .  .  .
+
+
+  """
+
+test "the example comes first, and isn't numbered or counted" with scenarios {
+  with_files(() => {
+    result = run_book("--example --easy 2 --seed 1")
+    expect result.stderr == "seed 1: 2 puzzles, 2 pages\n"
+    expect reader.expect_book_of(result.stdout, saved_pages("b")) == [2, 2]
+    expect result.stdout == example_listing + run_book("--easy 2 --seed 1", "c").stdout
+    expect run_book("--example a.txt", "d").stdout
+      == example_listing + "Puzzle 1: 4 pads\n1 o o\n. . o\n"
+  })
+}
+
+test "the seed and the effort don't choose the example, and --per-page leaves it out"
+    with scenarios {
+  with_files(() => {
+    result =
+      run_book("--easy 1 --medium 2 --seed 7 --example --paper letter --per-page 1 --effort 2")
+    expect result.stderr == "seed 7: 3 puzzles, 4 pages\n"
+    expect reader.expect_book_of(result.stdout, saved_pages("b")) == [1, 1, 1, 3]
+    expect result.stdout == example_listing + """
+      Puzzle 1: 10 pads, easy, seed 7
+       .  1  o
+       o  .  .
+       o  o  o
+       .  o  o
+       .  o  o
+
+      Puzzle 2: 16 pads, medium, seed 7
+       .  .  o  o  .
+       .  .  o  o  o
+       .  o  .  o  o
+       .  .  .  o  .
+       .  .  1  .  o
+       o  o  o  o  o
+
+      Puzzle 3: 16 pads, medium, seed 8
+       o  .  o  o  .  1
+       o  .  o  .  .  .
+       .  o  .  o  .  o
+       o  o  .  .  .  o
+       o  o  .  o  o  .
+
+      """
+  })
+}
+
+test "a file that doesn't fit below the example begins on page 2" with scenarios {
+  with_files(() => {
+    water = " .".repeat(14)
+    tall = "1{water} o\n" + ".{water} .\n".repeat(19) + ".{water} o\n"
+    write_file("tall.txt", tall)
+    result = run_book("--example tall.txt")
+    expect result.stdout == example_listing + "Puzzle 1: 3 pads\n{tall}"
+    expect reader.expect_book_of(result.stdout, saved_pages("b")) == [0, 1, 1]
+  })
+}
+
+test "the example is medium seed 40, which only a book without it may have" with scenarios {
+  with_files(() => {
+    grid = run_command("make --level medium --seed 40").stdout
+    expect grid == notation.puzzle_text(example.solved().puzzle)
+    expect run_book("--medium 1 --seed 40").stdout == "Puzzle 1: 16 pads, medium, seed 40\n{grid}"
+    expect run_book("--example --medium 1 --seed 40", "c").stdout
+      == example_listing + run_book("--medium 1 --seed 41", "d").stdout
+  })
+}
+
+test "a file that repeats the example is refused, but only in a book that shows it" with scenarios {
+  with_files(() => {
+    write_file(
+      "same.txt",
+      each(
+        "o o o o o .\no . o . o o\n1 o o o . .\no o o . . .",
+        "o 1 o o\no 2 . o\n. . . .\no o o o\n. o . o\n. . o o\n. . o .",
+      ),
+    )
+    expect_refused(
+      "--example a.txt same.txt",
+      1,
+      "same.txt repeats the example, which would give its answer away",
+    )
+    _ = run_book("a.txt same.txt")
+  })
+}
+
+test "a refused book doesn't print its example" with scenarios {
+  with_files(() => {
+    expect_refused(
+      "--example --seed 1",
+      2,
+      "a book needs puzzles. Give --easy, --medium, --hard, --expert or a file",
+    )
+    expect_refused("--example --easy 1 --seed 1 two.txt", 1, "two.txt: more than one order works")
+    expect_refused("--example a.txt b.txt turned.txt", 1, "turned.txt repeats a.txt")
+  })
+}
+
+test "without --example, a book has none" with scenarios {
+  with_files(() => {
+    expect run_book("--medium 1 --seed 2").stdout == """
+      Puzzle 1: 16 pads, medium, seed 2
+       .  o  o  o  .
+       o  o  o  .  .
+       .  o  .  o  .
+       .  .  .  o  o
+       o  .  o  o  1
+       .  .  .  o  o
+
+      """
+    first_page = saved_pages("b")[0]
+    expect not first_page.contains("Example") and not first_page.contains("a jump")
+  })
+}
+
+test "only book takes --example, and its help says so" with scenarios {
+  with_files(() => {
+    result = run_command("{each("make --seed 1", "fit a.txt", "solve a.txt")} --example")
+    expect result.exit_code == 2 and result.stdout == "" and result.stderr.contains("--example")
+    expect run_command("book --help").stdout.contains("--example")
   })
 }

@@ -7,6 +7,7 @@ import ./clues { Trimmed }
 import ./collection { Collection, Entry, OutOfSeeds, Repeat, RepeatsExample }
 import ./contest
 import ./drawing
+import ./example
 import ./fitter
 import ./frame { Frame, Paper }
 import ./layout { TooLarge }
@@ -65,6 +66,7 @@ data Book {
   title: cli.AnyText?,  // what to put at the top of each page
   paper: Paper = :a4,
   per_page: PerPage = 4,  // how many puzzles to put on a page
+  example: Bool,          // show a solved puzzle on page 1, below the rules
 }
 
 Book is cli.Cli {
