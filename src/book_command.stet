@@ -132,6 +132,18 @@ fn book(files: [cli.FileOrDash], wishes: Book, options: Options) {
   claim before print_puzzles(_, _) { save_book returned _ }
   claim never uses files except [read_input, io.list_names, save_book]
 
+  // Page 1 has an example only if it's asked for, and that answers none of the book's puzzles.
+  claim before save_book(_, saved) {
+    (saved.shown_example() is not none) == wishes.example and not saved.gives_away_a_puzzle()
+  }
+
+  // It's the one that's printed.
+  claim before print_puzzles(_, printed) {
+    last lay_out returned saved
+      and save_book(_, saved) returned _
+      and saved.shown_example() == printed
+  }
+
   if options.puzzle is not none or options.key is not none {
     fail Failure.bad_input("book saves its own pages, and takes no --puzzle or --key")
   }

@@ -1,6 +1,6 @@
 // A book's pages: any example, the puzzles, and then their keys.
 import markup
-import ./collection { Entry }
+import ./collection { Entry, gives_away }
 import ./example
 import ./frame { Frame }
 import ./layout { Area, Extent, Kind, Page, are_arranged, are_in_turn }
@@ -50,6 +50,12 @@ pub type Pages {
       ])
   }
 
+pub spec fn Pages.shown_example(self) -> Solved? { @example?.solved }
+
+pub spec fn Pages.gives_away_a_puzzle(self) -> Bool {
+  any entry in @entries { gives_away(@shown_example(), entry.solved.puzzle) }
+}
+
 fn extents(scenes: [Scene]) -> List<Extent> { scenes.map(scene => scene.extent()) }
 
 fn place_example(take solved: Solved, room: Area) -> PlacedExample {
@@ -69,7 +75,7 @@ pub fn Pages.new(
   claim if succeeds {
     result.entries == old entries
       and result.per_page == per_page
-      and result.example?.solved == shown
+      and result.shown_example() == shown
   }
 
   placed = shown.map(solved => place_example(solved, frame.example_room()))
