@@ -1,10 +1,5 @@
 # Notes
 
-## Open questions about the spec
-- What should `book --example` do if the book would also have the example as a puzzle? The ticket
-  doesn't say, but page 1 would give away that puzzle's answer, against rules 10 and 11. So for now
-  such a seed is skipped, as medium seed 40 is, and such a file is refused with 1.
-
 ## Rules that must always hold
 1. The answer starts on the marked pad, agrees with the revealed numbers, and visits every pad
    exactly once.
