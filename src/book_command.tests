@@ -117,7 +117,7 @@ test "a file fails as it does in solve, and is named" with scenarios {
     expect_refused("a.txt x", 2, "\"x\": no such file or folder")
     write_file("latin1.txt", [u8('1'), ' ', 0xf6])
     expect_refused("latin1.txt", 2, "latin1.txt isn't UTF-8 text")
-    for text in ["o 1 o", "1 1", "", "1 o\no"] {
+    for text in ["o 1 o", "1 1", "", "1 o\no", "1 o\ro o\r", "\n1 o o\u{c}. . o\n"] {
       write_file("bad.txt", text)
       solved = run_command("solve bad.txt")
       message = solved.stderr.trim_prefix("frog: ").trim_end()

@@ -65,6 +65,27 @@ test "a blank line is counted as a line, but needs no cells" with scenarios {
   })
 }
 
+fn joined_rows(line_number: Int) -> CommandResult {
+  refusal(
+    2,
+    "line {line_number}: there's a carriage return or a form feed between two cells. Rows have to end in a line feed",
+  )
+}
+
+test "solve refuses rows that end in a carriage return or a form feed alone" with scenarios {
+  with_tool(() => {
+    expect run_command("solve -", input: "1 o\ro o\r") == joined_rows(1)
+    expect run_command("solve -", input: "\n1 o o\u{c}. . o\n") == joined_rows(2)
+  })
+}
+
+test "both are harmless before a line's first cell, or after its last" with scenarios {
+  with_tool(() => {
+    expect run_command("solve -", input: "\u{c}1\to o\r\r\n. . o\r")
+      == CommandResult { stdout: "1 2 3\n. . 4\n" }
+  })
+}
+
 type RowSize = Int where 0 <= it <= 3
 
 // Rows of these sizes, with the start in the first cell. The bits say which others are water.
