@@ -20,6 +20,8 @@ fn Failure.in_file(self, name: Str) -> Failure {
 
 // Fails as `solve` does, but prints nothing.
 fn solve_quietly(text: Str, effort: Int) -> Solved {
+  claim if succeeds { notation.has_rows_apart(text) }
+
   var budget = Budget(effort * jumps_to_solve)
   match verdict.judge(parse(text), edit budget) {
     :one(solved) => solved

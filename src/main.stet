@@ -234,9 +234,14 @@ const no_order = "no order works"
 const too_many_orders = "there are too many orders to search. Try a higher --effort"
 
 fn solve(text: Str, effort: Int) -> Sheet {
-  // Uneven rows get no answer, either printed or drawn.
-  claim before io.write_stdout(_) { notation.are_even(text.lines()) }
-  claim if succeeds { notation.are_even(text.lines()) }
+  // Rows that are uneven or run together get no answer, either printed or drawn.
+  claim before io.write_stdout(_) {
+    notation.are_even(text.lines()) and notation.has_rows_apart(text)
+  }
+
+  claim if succeeds {
+    notation.are_even(text.lines()) and notation.has_rows_apart(text)
+  }
 
   puzzle = parse(text)
   var budget = Budget(effort * jumps_to_solve)

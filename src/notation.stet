@@ -32,8 +32,23 @@ pub spec fn are_even(lines: [Str]) -> Bool {
   }
 }
 
+// Whether nothing that could end a row stands between two things that can be seen.
+pub spec fn is_one_row(line: [u8]) -> Bool {
+  every at in 0..line.size {
+    if line[at] is '\n' | '\r' | '\u{c}' {
+      (every earlier in 0..at { line[earlier].is_space() })
+        or every later in at..line.size { line[later].is_space() }
+    }
+  }
+}
+
+// Whether reading each line as a row joins none of the user's rows.
+pub spec fn has_rows_apart(text: Str) -> Bool {
+  every line in text.lines() { is_one_row(line) }
+}
+
 pub fn parse_puzzle(text: Str) -> Puzzle {
-  claim if succeeds { are_even(text.lines()) }
+  claim if succeeds { are_even(text.lines()) and has_rows_apart(text) }
   claim if fails Mistake(:uneven_row(_, _, _)) { not are_even(text.lines()) }
 
   lines = text.lines()

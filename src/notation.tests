@@ -66,6 +66,32 @@ test "so are numbers of three digits" {
   expect_printed_in_full(model.full_rectangle(12, 10), u64(each(0..5)))
 }
 
+table Stroke      | text: Str {
+  space           | " "
+  tab             | "\t"
+  line_feed       | "\n"
+  carriage_return | "\r"
+  form_feed       | "\u{c}"
+  vertical_tab    | "\u{b}"
+  next_line       | "\u{85}"
+  line_separator  | "\u{2028}"
+}
+
+test "whatever ends my rows, they're read as I typed them, or refused" {
+  ending = [each(Stroke.all), each(Stroke.all), each(Stroke.all)]
+  if ending.all(stroke => stroke is :space | :tab) { return }
+
+  text = ["1 o", ". o", ""].join(ending.map(stroke => stroke.text).join(""))
+  puzzle = parse_puzzle(text) catch Mistake(_) {
+    expect not ending.has(:line_feed)
+      or ending.any(stroke => stroke is :vertical_tab | :next_line | :line_separator)
+    return
+  }
+
+  [start, beside, below] = puzzle.pond.cells else panic("three pads were typed")
+  expect start.heading_to(beside) == :right and beside.heading_to(below) == :down
+}
+
 test "no text makes the reader panic" (text: Text) {
   _ = parse_puzzle(text) catch Mistake(_) { return }
 }
