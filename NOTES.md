@@ -13,8 +13,8 @@
 6. A puzzle that's fitted to my drawing has exactly the pads that I drew.
 7. The puzzle's picture gives away nothing but the start and the revealed numbers, and the key shows
    every number and every jump.
-8. `solve` never answers a puzzle whose rows have different numbers of cells, and it reads every
-   puzzle that `make` or `fit` prints.
+8. `solve` and `book` never join two of my rows into one, or take a puzzle whose rows have different
+   numbers of cells. They read every puzzle that `make` or `fit` prints.
 9. When `make` says that no such puzzle exists, that's true.
 10. No puzzle in a book repeats another: their pads and starts never match after any turning or
     mirroring, once empty rows and columns are closed up. A seed is only skipped if `make` gives up
@@ -44,6 +44,7 @@
 - Water around a drawing or a puzzle is dropped, and water inside it is kept.
 - `solve` names the first uneven row, counting all lines from 1, ahead of any other mistake. But with
   a word that isn't a cell on or above that line, the first such word or repeated number is reported.
+  A carriage return or form feed between two cells counts as such a word.
 - A drawing that can't reach its level is refused, and never passed off as that level.
 - No arrow in the key hides another or runs over a pad. Where many crossings pass one spot, the key's
   pads are drawn further apart than the puzzle's, to give each its own lane.

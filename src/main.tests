@@ -89,7 +89,7 @@ test "both are harmless before a line's first cell, or after its last" with scen
 type RowSize = Int where 0 <= it <= 3
 
 // Rows of these sizes, with the start in the first cell. The bits say which others are water.
-fn typed_rows(sizes: [RowSize], water: u32, gap: Str) -> Text {
+fn typed_rows(sizes: [RowSize], water: u32, gap: Str, line_end: Str) -> Text {
   var text = "", cells = 0
   for size in sizes {
     for _ in 0..size {
@@ -98,7 +98,7 @@ fn typed_rows(sizes: [RowSize], water: u32, gap: Str) -> Text {
       cells += 1
     }
 
-    text.add("{gap}\n")
+    text.add("{gap}{line_end}")
   }
 
   text
@@ -109,7 +109,8 @@ test "solve names the first uneven row, and reads the puzzle if there is none" (
   water: u32,
 ) with scenarios {
   expected = sizes.first_where(size => size > 0) else return
-  text = typed_rows(sizes, water, each(" ", "\t \r"))
+  (gap, line_end) = each((" ", "\n"), ("\t ", "\r\t \r\n\u{c}"))
+  text = typed_rows(sizes, water, gap, line_end)
   with_tool(() => {
     result = run_command("solve -", input: text)
     if sizes.find_where(size => size != 0 and size != expected) is some(at) {

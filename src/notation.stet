@@ -5,6 +5,7 @@ import ./puzzle { Clue, Puzzle }
 
 pub type Mistake =
   | unknown_word(line_number: Int)
+  | joined_rows(line_number: Int)
   | uneven_row(line_number: Int, cell_count: Int, expected: Int)
   | number_out_of_range(number: Int, pad_count: Int)
   | repeated_number(Int)
@@ -14,6 +15,7 @@ pub fn Mistake.message(self) -> Text {
   match self {
     :unknown_word(line_number) =>
       "line {line_number}: expected ., o or a number for each cell, with spaces between them"
+    :joined_rows(line_number) => "line {line_number}: there's a carriage return or a form feed between two cells. Rows have to end in a line feed"
     :uneven_row(line_number, cell_count, expected) => "line {line_number}: each row needs as many cells as the first, which has {expected}, but this one has {cell_count}. Note that water needs its ."
     :number_out_of_range(number, pad_count) => "{number} isn't a number from 1 to {pad_count}"
     :repeated_number(number) => "two pads have the number {number}"
@@ -58,8 +60,9 @@ pub fn parse_puzzle(text: Str) -> Puzzle {
   for y, line in lines {
     invariant lines[..y].all(earlier => has_only_cells(earlier))
 
-    for x, word in line.words().list() {
-      invariant line.words().list()[..x].all(earlier => is_cell(earlier))
+    words = first_row(line).words().list()
+    for x, word in words {
+      invariant words[..x].all(earlier => is_cell(earlier))
 
       if word == "." { continue }
       if word != "o" {
@@ -70,6 +73,8 @@ pub fn parse_puzzle(text: Str) -> Puzzle {
 
       cells.push(Cell { x, y })
     }
+
+    if has_several_rows(line) { fail Mistake.joined_rows(y + 1) }
   }
 
   var clues = List<Clue>()
@@ -82,7 +87,7 @@ pub fn parse_puzzle(text: Str) -> Puzzle {
   Puzzle { pond: Pond(pond.moved_to_corner(cells)), start, clues }
 }
 
-// Stops at a word that isn't a cell, since that's the mistake to report, and may spoil the count.
+// Stops at anything that isn't a cell, since that's the mistake to report, and may spoil the count.
 fn refuse_uneven_rows(lines: [Str]) {
   claim if succeeds and lines.all(line => has_only_cells(line)) { are_even(lines) }
   claim if fails { not are_even(lines) }
@@ -96,8 +101,24 @@ fn refuse_uneven_rows(lines: [Str]) {
   }
 }
 
-fn has_only_cells(line: Str) -> Bool { line.words().list().all(word => is_cell(word)) }
+fn has_only_cells(line: Str) -> Bool {
+  not has_several_rows(line) and line.words().list().all(word => is_cell(word))
+}
+
 fn is_cell(word: Str) -> Bool { word is "." | "o" or word.to_int() is not none }
+
+// `words` takes a carriage return or a form feed for a space.
+const row_ends = ascii_set("\n\r\u{c}")
+
+fn has_several_rows(line: Str) -> Bool {
+  claim result == not is_one_row(line)
+
+  line.trim().find_in(row_ends) is not none
+}
+
+fn first_row(line: Str) -> Str {
+  if has_several_rows(line) { line.trim().split_in(row_ends)[0] } else { line }
+}
 
 pub fn puzzle_text(puzzle: Puzzle) -> Text { grid_text(puzzle.pond, puzzle.numbers()) }
 

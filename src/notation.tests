@@ -32,6 +32,16 @@ test "an uneven row is reported before any mistake but an unknown word on or abo
   expect parse_puzzle("1 1\nx o") fails Mistake.repeated_number(1)
 }
 
+test "a row that ends inside a line is reported where an unknown word would be" {
+  end = each("\r", " \u{c} ")
+  expect parse_puzzle("\r\r\n\u{c}\n1 o\no{end}o o") fails Mistake.joined_rows(4)
+  expect parse_puzzle("1{end}1\no") fails Mistake.joined_rows(1)
+  expect parse_puzzle("o{end}9\nx x") fails Mistake.joined_rows(1)
+  expect parse_puzzle("1 o\no\no{end}o") fails Mistake.uneven_row(2, 1, 2)
+  expect parse_puzzle("{end}1 x{end}o") fails Mistake.unknown_word(1)
+  expect parse_puzzle("{end}1 1{end}o") fails Mistake.repeated_number(1)
+}
+
 test "a row of water has to be even too" {
   expect parse_puzzle(".\n1 o") fails Mistake.uneven_row(2, 2, 1)
   expect parse_puzzle("1 o\n. . .") fails Mistake.uneven_row(2, 3, 2)
