@@ -126,6 +126,39 @@ test "a file fails as it does in solve, and is named" with scenarios {
   })
 }
 
+const nothing_to_solve = "every pad has its number, so nothing is left to solve"
+
+test "an answer isn't taken as a puzzle" with scenarios {
+  with_files(() => {
+    answer = " 3  2  1  .\n .  8  9 10\n 4  .  5  .\n .  7  6  .\n"
+    write_file("answer.txt", answer)
+    expect run_command("solve answer.txt") == CommandResult { stdout: answer }
+    expect_refused("--easy 1 --seed 1 answer.txt", 1, "answer.txt: {nothing_to_solve}")
+  })
+}
+
+test "that's checked as soon as the file has solved, and before any repeats" with scenarios {
+  with_files(() => {
+    write_file("answer.txt", "1 2 3\n. . 4\n")
+    write_file("wrong.txt", "1 3 2\n")
+    expect_refused(
+      each("a.txt answer.txt", "a.txt a.txt answer.txt", "answer.txt two.txt", "answer.txt x"),
+      1,
+      "answer.txt: {nothing_to_solve}",
+    )
+    expect_refused("wrong.txt answer.txt", 1, "wrong.txt: no order works")
+  })
+}
+
+test "one pad without a number is enough, and so is a single pad" with scenarios {
+  with_files(() => {
+    write_file("nearly.txt", "1 2 3\n. . o\n")
+    write_file("one.txt", "1\n")
+    expect run_book("nearly.txt one.txt").stdout
+      == "Puzzle 1: 4 pads\n1 2 3\n. . o\n\nPuzzle 2: 1 pad\n1\n"
+  })
+}
+
 test "a book needs puzzles, and takes no --puzzle or --key" with scenarios {
   with_files(() => {
     expect_refused(
