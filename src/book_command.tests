@@ -159,6 +159,18 @@ test "one pad without a number is enough, and so is a single pad" with scenarios
   })
 }
 
+test "a book takes a file with any of its numbers showing, but not with all" with scenarios {
+  words = List.filled_by(each(1..=4), at => if at == 0 { "1" } else { each("o", "{at + 1}") })
+  with_files(() => {
+    write_file("row.txt", words.join(each(" ", " . ")))
+    if words.size == 1 or words.has("o") {
+      _ = run_book("row.txt")
+    } else {
+      expect_refused("row.txt", 1, "row.txt: {nothing_to_solve}")
+    }
+  })
+}
+
 test "a book needs puzzles, and takes no --puzzle or --key" with scenarios {
   with_files(() => {
     expect_refused(
@@ -177,7 +189,7 @@ test "a book needs puzzles, and takes no --puzzle or --key" with scenarios {
 test "a puzzle that may not need all its numbers is pointed out" with scenarios {
   scenarios.run(
     () => {
-      solved = solve_quietly("1 2\n4 3", 1)
+      solved = solve_quietly("1 2\n4 o", 1)
       print_puzzles(
         [0, 3].map(doubtful => Entry { solved, source: :made(:easy, 1, doubtful) }),
         none,

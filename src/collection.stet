@@ -11,7 +11,8 @@ pub const most_skips = 200
 // `doubtful` counts the revealed numbers that may not be needed.
 pub type Source = file(name: Text) | made(level: Level, seed: u64, doubtful: Size)
 
-pub data Entry { solved: Solved, source: Source }
+// Each puzzle in a book is one of these.
+pub data Entry { solved: Solved, source: Source } where not solved.puzzle.shows_its_answer()
 
 pub fn Entry.heading(self, number: Int) -> Text {
   start = "Puzzle {number}: {@solved.order.size.with_noun("pad", "pads")}"

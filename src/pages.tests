@@ -85,7 +85,7 @@ test "so is a key whose lanes spread its pads too far" {
     }
   }
 
-  clues = List.filled_by(cells.size, step => Clue { step, pad: step })
+  clues = List.filled_by(cells.size - 1, step => Clue { step, pad: step })
   expect counts([entry_of(Puzzle { pond: Pond(cells), start: 0, clues })], 4) fails TooLarge {
     at: 0,
     kind: :key,

@@ -34,6 +34,11 @@ pub fn Puzzle.numbers(self) -> List<Int?> {
   numbers
 }
 
+// Whether the reader has nothing left to work out. A lone pad is only the start.
+pub fn Puzzle.shows_its_answer(self) -> Bool {
+  @pond.pad_count() >= 2 and @numbers().all(number => number is not none)
+}
+
 pub fn Puzzle.without_clue(self, index: Size) -> Puzzle {
   require index < @clues.size
 

@@ -314,6 +314,7 @@ pub fn expect_book_of(listing: Str, svgs: [Text]) -> List<Int> {
     ((page, puzzle), (key_page, key)) = (figures[at], figures[listed.size + at])
     expect puzzle.label == "{heading} Answer on page {key_page}"
     expect view_of_picture(puzzle.svg) == printed and puzzle.pad_size >= 7.0
+    expect printed.size == 1 or printed.any((_, shown) => shown is none)
     expect arrows_of(svgs[page - 1]) == if page == 1 { allowed_arrows } else { [] }
     expect key.label == "Key: Puzzle {at + 1}" and key.pad_size >= 5.0
     expect_key_to(printed, key.svg)
