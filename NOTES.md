@@ -21,7 +21,8 @@
     on it, or its puzzle repeats an earlier one or one of my files. The example, if there is one,
     counts as the earliest.
 11. Each puzzle is on a book's pages once, whole, with exactly one order, and its own key is on the
-    page that it names. No puzzle page gives away an answer, apart from the example's own.
+    page that it names. No puzzle page gives away an answer, apart from the example's own. No
+    puzzle of two or more pads has all its numbers showing there.
 12. Nothing on a page is cut off, overlaps or comes within 12 mm of an edge. No pad is under 7 mm
     across in a puzzle, or 5 mm in a key or the example.
 13. A book that's refused or given up prints nothing and saves nothing.
@@ -51,9 +52,9 @@
 - A picture replaces an existing file, unless that's the input or the other picture. An input can't
   be protected if it comes through a pipe, or as standard input that's partly read or open for writing.
 - No picture is saved for a puzzle that doesn't have exactly one order.
-- `book` checks its options, then the folder, then that each file solves, then that none repeats
-  another or the example, and then that each fits a page. It reports the first fault, before it
-  makes any puzzle.
+- `book` checks its options, then the folder, then that each file in turn solves and leaves
+  something to solve, then that none repeats another or the example, and then that each fits a page.
+  It reports the first fault, before it makes any puzzle.
 - A book's own files keep all their numbers, needed or not, as with `solve`. One of them may be `-`.
 - A page's puzzles or keys stand in rows, in reading order, and are never turned. They share one
   size of pad, the largest that fits, up to 20 mm in puzzles and 10 mm in keys. A page takes fewer

@@ -36,6 +36,10 @@ fn read_own_puzzles(files: [cli.FileOrDash], shown: Solved?, options: Options) -
   for file in files {
     text = read_input(file, options)
     solved = solve_quietly(text, options.effort) catch failure { fail failure.in_file(file.text()) }
+    if solved.puzzle.shows_its_answer() {
+      fail Failure.no_puzzle("{file.text()}: every pad has its number, so nothing is left to solve")
+    }
+
     entries.push(Entry { solved, source: :file(file.text()) })
   }
 

@@ -105,6 +105,8 @@ fn Collection.add_next(edit self, level: Level, first: u64, effort: Int) -> u64 
 
     seed = first +% u64(skips)
     made = usual_puzzle(level, seed, effort) else continue
+
+    // allow(slow-guard): one look at each pad is little beside making the puzzle
     @add(Entry { solved: made.solved, source: :made(level, seed, made.doubtful.size) }) catch _ {
       continue
     }
