@@ -45,6 +45,22 @@ test "solve refuses what it can't read or solve" with scenarios {
   })
 }
 
+test "solve and book say that no order works for a pond in pieces" with scenarios {
+  large_piece = "1 o o o o o . .\n" + "o o o o o o . .\n".repeat(5)
+  with_tool(() => {
+    write_file("pieces.txt", large_piece + ". . . . . . o o\n".repeat(2))
+    expect run_command("solve pieces.txt") == refusal(1, "no order works")
+    expect run_command("solve pieces.txt --effort 4294967295") == refusal(1, "no order works")
+    expect run_command("book --out b pieces.txt") == refusal(1, "pieces.txt: no order works")
+  })
+}
+
+test "a mistake in the text comes before that" with scenarios {
+  with_tool(() => {
+    expect run_command("solve -", input: "1 .\n. 3") == refusal(2, "3 isn't a number from 1 to 2")
+  })
+}
+
 test "solve refuses a row with a cell left out, and saves no picture" with scenarios {
   with_tool(() => {
     write_file("p.txt", "o o 1 .\n. o o o\no o .\n. o o .\n")
