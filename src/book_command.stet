@@ -21,6 +21,9 @@ fn Failure.in_file(self, name: Str) -> Failure {
 // Fails as `solve` does, but prints nothing.
 fn solve_quietly(text: Str, effort: Int) -> Solved {
   claim if succeeds { notation.has_rows_apart(text) }
+  claim if fails Failure(failure) and failure is not :bad_input(_) {
+    failure.is_fair_to(parse(text))
+  }
 
   var budget = Budget(effort * jumps_to_solve)
   match verdict.judge(parse(text), edit budget) {

@@ -16,7 +16,10 @@ import ./notation
 import ./obstacle { Request }
 import ./pages { Pages }
 import ./picture
+import ./pieces
+import ./pond { Pad }
 import ./puzzle { Puzzle }
+import ./rules
 import ./verdict { Budget, Solved }
 
 part book_command
@@ -233,6 +236,16 @@ fn parse(text: Str) -> Puzzle {
 const no_order = "no order works"
 const too_many_orders = "there are too many orders to search. Try a higher --effort"
 
+// Whether it only says that no order works if that's true, and doesn't give up on a pond in pieces.
+spec fn Failure.is_fair_to(self, puzzle: Puzzle) -> Bool {
+  match self {
+    :no_puzzle(message) => message != no_order
+      or every order: List<Pad> { not rules.solves(puzzle, order) }
+    :gave_up(_) => not pieces.is_split(puzzle.pond.cells)
+    :bad_input(_) => true
+  }
+}
+
 fn solve(text: Str, effort: Int) -> Sheet {
   // Rows that are uneven or run together get no answer, either printed or drawn.
   claim before io.write_stdout(_) {
@@ -241,6 +254,10 @@ fn solve(text: Str, effort: Int) -> Sheet {
 
   claim if succeeds {
     notation.are_even(text.lines()) and notation.has_rows_apart(text)
+  }
+
+  claim if fails Failure(failure) and failure is not :bad_input(_) {
+    failure.is_fair_to(parse(text))
   }
 
   puzzle = parse(text)

@@ -1,4 +1,5 @@
 // Decides whether a puzzle has exactly one order.
+import ./pieces
 import ./pond { Pad }
 import ./puzzle { Puzzle }
 import ./rules { agrees_with, clears_pond, solves }
@@ -43,6 +44,10 @@ pub fn judge(take puzzle: Puzzle, edit budget: Budget) -> Verdict {
 
   claim if result is :impossible {
     every order: List<Pad> { not solves(old puzzle, order) }
+  }
+
+  claim if pieces.is_split((old puzzle).pond.cells) {
+    result is :impossible and budget.spent == old budget.spent
   }
 
   // It only gives up once it has tried all the jumps that it's allowed.

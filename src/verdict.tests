@@ -1,5 +1,5 @@
 import ./model
-import ./pond { Pond }
+import ./pond { Cell, Pond }
 import ./puzzle { Clue }
 
 fn verdict_on(puzzle: Puzzle, jumps: Int) -> Verdict {
@@ -26,4 +26,15 @@ test "a search that's cut short is undecided, and never wrong" (bits: u16, start
     :impossible => expect orders.is_empty()
     :undecided => expect budget.spent == jumps
   }
+}
+
+test "a pond in pieces takes no search, however its rows and columns are mixed" (
+  one: u16,
+  other: u16,
+  start: u8,
+) {
+  // One piece has the even rows and columns, and the other has the odd ones.
+  cells = model.cells_of(one | 0x33).map(cell => Cell { x: 2 * cell.x, y: 2 * cell.y })
+    + model.cells_of(other | 0x33).map(cell => Cell { x: 2 * cell.x + 1, y: 2 * cell.y + 1 })
+  expect verdict_on(Puzzle { pond: Pond(cells), start: start % cells.size }, 0) is :impossible
 }
