@@ -15,7 +15,8 @@
    every number and every jump.
 8. `solve` and `book` never join two of my rows into one, or take a puzzle whose rows have different
    numbers of cells. They read every puzzle that `make` or `fit` prints.
-9. When `make` says that no such puzzle exists, that's true.
+9. When `make` says that no such puzzle exists, or `solve` or `book` that no order works, that's
+   true. `solve` and `book` never give up on a pond in pieces.
 10. No puzzle in a book repeats another: their pads and starts never match after any turning or
     mirroring, once empty rows and columns are closed up. A seed is only skipped if `make` gives up
     on it, or its puzzle repeats an earlier one or one of my files. The example, if there is one,

@@ -26,7 +26,7 @@ fn solve_quietly(text: Str, effort: Int) -> Solved {
   }
 
   var budget = Budget(effort * jumps_to_solve)
-  match verdict.judge(parse(text), edit budget) {
+  match verdict.judge_any_pond(parse(text), edit budget) {
     :one(solved) => solved
     :several(_, _) => fail Failure.no_puzzle("more than one order works")
     :impossible => fail Failure.no_puzzle(no_order)

@@ -262,7 +262,7 @@ fn solve(text: Str, effort: Int) -> Sheet {
 
   puzzle = parse(text)
   var budget = Budget(effort * jumps_to_solve)
-  match verdict.judge(puzzle, edit budget) {
+  match verdict.judge_any_pond(puzzle, edit budget) {
     :one(solved) => {
       io.write_stdout(notation.order_text(puzzle.pond, solved.order))
       Sheet { solved, caption: solved.order.size.with_noun("pad", "pads") }

@@ -24,18 +24,22 @@ spec fn is_cut_off(cells: [Cell], piece: [Bool]) -> Bool {
 
 pub fn is_in_one_piece(pond: Pond) -> Bool {
   require pond.cells.size >= 1
-  claim result or is_split(pond.cells)
+  claim result == not is_split(pond.cells)
 
   afloat = List.filled(pond.pad_count(), true)
   var reached = List.filled(pond.pad_count(), false), waiting: List<Pad> = [0]
   reached[0] = true
   while waiting.pop() is some(pad) {
     invariant reached.size == afloat.size and reached[0]
+    invariant keeps_to_one_side(pond.cells, reached)
+      and every other in waiting { other < reached.size and reached[other] }
     invariant every other in 0..reached.size {
       waiting.has(other) or is_followed(pond, afloat, reached, other)
     }
 
     for way, heading in Heading.all {
+      invariant keeps_to_one_side(pond.cells, reached)
+        and every other in waiting { other < reached.size and reached[other] }
       invariant every other in 0..reached.size {
         other == pad or waiting.has(other) or is_followed(pond, afloat, reached, other)
       }
@@ -62,6 +66,17 @@ pub fn is_in_one_piece(pond: Pond) -> Bool {
   }
 
   not reached.has(false)
+}
+
+// Whether these pads are on the first pad's side of every split.
+spec fn keeps_to_one_side(cells: [Cell], reached: [Bool]) -> Bool {
+  reached.size == cells.size and every piece: List<Bool> {
+    if is_cut_off(cells, piece) {
+      every pad in 0..cells.size {
+        if reached[pad] { piece[pad] == piece[0] }
+      }
+    }
+  }
 }
 
 spec fn lands_in(pond: Pond, afloat: [Bool], piece: [Bool], from: Int, heading: Heading) -> Bool {

@@ -46,10 +46,6 @@ pub fn judge(take puzzle: Puzzle, edit budget: Budget) -> Verdict {
     every order: List<Pad> { not solves(old puzzle, order) }
   }
 
-  claim if pieces.is_split((old puzzle).pond.cells) {
-    result is :impossible and budget.spent == old budget.spent
-  }
-
   // It only gives up once it has tried all the jumps that it's allowed.
   claim if result is :undecided { budget.spent >= old budget.spent + budget.per_search }
   claim budget.spent >= old budget.spent and budget.per_search == old budget.per_search
@@ -61,6 +57,24 @@ pub fn judge(take puzzle: Puzzle, edit budget: Budget) -> Verdict {
     [] if findings.is_complete => :impossible
     else => :undecided
   }
+}
+
+// For a pond that may be in pieces. One that's known to have a route doesn't need this check.
+pub fn judge_any_pond(take puzzle: Puzzle, edit budget: Budget) -> Verdict {
+  claim if result is :impossible {
+    every order: List<Pad> { not solves(old puzzle, order) }
+  }
+
+  claim if pieces.is_split((old puzzle).pond.cells) {
+    result is :impossible and budget.spent == old budget.spent
+  }
+
+  if pieces.is_in_one_piece(puzzle.pond) { return judge(puzzle, edit budget) }
+  prove every order: List<Pad> { not solves(puzzle, order) } by {
+    pieces.split_pond_has_no_route(puzzle, order)
+  }
+
+  :impossible
 }
 
 pub fn Solved.crossings(self) -> Int { @puzzle.pond.crossings(@order) }

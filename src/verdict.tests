@@ -4,7 +4,7 @@ import ./puzzle { Clue }
 
 fn verdict_on(puzzle: Puzzle, jumps: Int) -> Verdict {
   var budget = Budget(jumps)
-  judge(puzzle, edit budget)
+  judge_any_pond(puzzle, edit budget)
 }
 
 test "a square can be gone round either way, until a number is revealed" {
@@ -20,7 +20,13 @@ test "a search that's cut short is undecided, and never wrong" (bits: u16, start
   puzzle = Puzzle { pond, start: start % pond.pad_count() }
   orders = model.all_orders(puzzle)
   var budget = Budget(jumps)
-  match judge(puzzle, edit budget) {
+  found = if each(true, false) {
+    judge(puzzle, edit budget)
+  } else {
+    judge_any_pond(puzzle, edit budget)
+  }
+
+  match found {
     :one(solved) => expect orders == [solved.order]
     :several(first, second) => expect first != second and orders.has(first) and orders.has(second)
     :impossible => expect orders.is_empty()

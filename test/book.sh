@@ -43,11 +43,12 @@ grep -q 'found 0 easy puzzles, and then 200 seeds in a row, from 1,' message ||
 # Where solve gives up, so does book.
 {
   echo '1 o o o o o o o o o . .'
-  yes 'o o o o o o o o o o . .' | head -n 9
-  yes '. . . . . . . . . . o o' | head -n 2
-} > pieces.txt
-expect_refusal 3 pieces.txt
-grep -q pieces.txt message || fail "the file isn't named: $(cat message)"
+  yes 'o o o o o o o o . . . .' | head -n 7
+  yes '. . . . . . . . o . o .' | head -n 2
+  yes '. . . . . . . . . o . o' | head -n 2
+} > trapped.txt
+expect_refusal 3 trapped.txt
+grep -q trapped.txt message || fail "the file isn't named: $(cat message)"
 
 # A title can be as long as the system allows, and a puzzle can come from standard input.
 title=$(yes Q | head -n 100000 | tr -d '\n')

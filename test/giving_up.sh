@@ -7,17 +7,19 @@ fail() {
   exit 1
 }
 
-# The search can't try every way round the large piece, so it mustn't claim to know the answer.
+# The frog can get to either small square, but not back. The search can't try every way round the
+# large one, so it mustn't claim to know the answer.
 {
   echo '1 o o o o o o o o o . .'
-  yes 'o o o o o o o o o o . .' | head -n 9
-  yes '. . . . . . . . . . o o' | head -n 2
-} > pieces.txt
+  yes 'o o o o o o o o . . . .' | head -n 7
+  yes '. . . . . . . . o . o .' | head -n 2
+  yes '. . . . . . . . . o . o' | head -n 2
+} > trapped.txt
 code=0
-"$PROGRAM" solve pieces.txt 2> message || code=$?
+"$PROGRAM" solve trapped.txt 2> message || code=$?
 [ "$code" = 3 ] && grep -q 'gave up' message || fail "expected solve to give up, but got $code"
 
-# Nor may fit say that there's no route. The frog can get to either small square, but not back.
+# Nor may fit say that the same shape has no route.
 {
   echo 'S#########'
   yes '########' | head -n 7
