@@ -89,38 +89,104 @@ pub spec fn is_reached_by(cells: [Cell], heading: Heading, found: Pad?, other: I
     and (pad == other or cells[pad].heading_to(cells[other]) == heading)
 }
 
+// No two of the cells may be the same.
 pub fn Pond.new(take cells: List<Cell>) -> Pond {
-  require every i in 0..cells.size {
-    every j in 0..i { cells[i] != cells[j] }
-  }
-
   claim result.cells == old cells
 
-  var neighbors = List<[Pad?; 4]>()
-  for cell in cells {
-    neighbors.push([
-      nearest(cells, cell, :up),
-      nearest(cells, cell, :right),
-      nearest(cells, cell, :down),
-      nearest(cells, cell, :left),
-    ])
-  }
-
+  var neighbors = List<[Pad?; 4]>.filled(cells.size, [none, none, none, none])
+  link(cells, :right, edit neighbors)
+  link(cells, :down, edit neighbors)
   Pond { cells, neighbors }
 }
 
-fn nearest(cells: [Cell], from: Cell, heading: Heading) -> Pad? {
-  proved require are_apart(cells)
-  claim is_nearest(cells, from, heading, result)
+// Which row or column the cell is in, and how far along it.
+fn Cell.place(self, forward: Heading) -> (Int, Int) {
+  if forward is :right { (@y, @x) } else { (@x, @y) }
+}
 
-  var best: Pad? = none
-  for pad, cell in cells {
-    if from.heading_to(cell) != heading { continue }
-    if best is some(rival) and cell.heading_to(cells[rival]) != heading { continue }
-    best = pad
+// Fills in the neighbors along the rows or the columns. Sorting puts them side by side.
+fn link(cells: [Cell], forward: Heading, edit neighbors: List<[Pad?; 4]>) {
+  proved require forward is :right | :down, neighbors.size == cells.size
+  proved require every row in neighbors {
+    row[Int(forward)] is none and row[Int(forward.opposite())] is none
   }
 
-  best
+  claim are_apart(cells) and neighbors.size == cells.size
+  claim every pad in 0..cells.size {
+    every heading: Heading {
+      if heading == forward or heading == forward.opposite() {
+        is_nearest(cells, cells[pad], heading, neighbors[pad][Int(heading)])
+      } else {
+        neighbors[pad][Int(heading)] == (old neighbors)[pad][Int(heading)]
+      }
+    }
+  }
+
+  var pads = List<Pad>.filled_by(cells.size, pad => pad)
+  pads.sort_by(pad => cells[pad].place(forward))
+  prove is_lined_up(cells, forward, pads)
+  for at in 1..pads.size {
+    invariant neighbors.size == cells.size
+    invariant every i in 0..pads.size {
+      neighbors[pads[i]][Int(forward)]
+          == (if i + 1 < at { in_line(cells, pads[i], forward, pads[i + 1]) } else { none })
+        and neighbors[pads[i]][Int(forward.opposite())]
+          == (if 0 < i < at {
+            in_line(cells, pads[i], forward.opposite(), pads[i - 1])
+          } else {
+            none
+          })
+    }
+
+    invariant every pad in 0..cells.size {
+      every heading: Heading {
+        heading == forward
+          or heading == forward.opposite()
+          or neighbors[pad][Int(heading)] == (old neighbors)[pad][Int(heading)]
+      }
+    }
+
+    (pad, next) = (pads[at - 1], pads[at])
+    if cells[pad] == cells[next] { panic("no two pads share a cell") }
+    if cells[pad].heading_to(cells[next]) == forward {
+      neighbors[pad][Int(forward)] = next
+      neighbors[next][Int(forward.opposite())] = pad
+    }
+  }
+
+  prove every i in 0..pads.size {
+    is_nearest(cells, cells[pads[i]], forward, neighbors[pads[i]][Int(forward)])
+  }
+
+  prove every i in 0..pads.size {
+    is_nearest(
+      cells,
+      cells[pads[i]],
+      forward.opposite(),
+      neighbors[pads[i]][Int(forward.opposite())],
+    )
+  }
+}
+
+// Whether each pad is listed once, in order along the rows or the columns.
+spec fn is_lined_up(cells: [Cell], forward: Heading, pads: [Pad]) -> Bool {
+  pads.size == cells.size
+    and (every pad in pads { pad < cells.size })
+    and (every pad in 0..cells.size { pads.has(pad) })
+    and every i in 0..pads.size {
+      every j in 0..i {
+        pads[j] != pads[i] and cells[pads[j]].place(forward) <= cells[pads[i]].place(forward)
+      }
+    }
+}
+
+// Returns `to` if it lies in that heading.
+spec fn in_line(cells: [Cell], from: Pad, heading: Heading, to: Pad) -> Pad? {
+  if from < cells.size and to < cells.size and cells[from].heading_to(cells[to]) == heading {
+    to
+  } else {
+    none
+  }
 }
 
 pub fn Pond.pad_count(self) -> Size { @cells.size }

@@ -20,6 +20,12 @@ test "a sunken pad opens a longer jump" {
   expect sample().landing(afloat, 3, :up) is none
 }
 
+test "the pads may be listed in any order" {
+  (a, b, c) = (Cell { x: 2, y: 5 }, Cell { x: 0, y: 5 }, Cell { x: 2, y: 1 })
+  expect Pond([a, b, c]).neighbors
+    == [[2, none, none, 1], [none, 0, none, none], [none, none, 0, none]]
+}
+
 test "only a jump over a pad is a crossing" {
   expect sample().crossings([3, 1, 0, 2]) == 1
   expect sample().crossings([0, 1, 2]) == 0
