@@ -218,6 +218,19 @@ test "by default, a page is A4, and has four puzzles under the program's name" w
   })
 }
 
+test "a Hebrew or Arabic title runs from right to left on every page" with scenarios {
+  title = each("חידות Frog לילדים!", "ألغاز الضفدع!")
+  with_files(() => {
+    _ = run_book("--title \"{title}\" a.txt")
+    for svg in saved_pages("b") {
+      [line] =
+        svg.lines().filter(line => line.contains("direction='rtl'")) else panic("not one line")
+      expect line.ends_with(">{title}</text>")
+        and line.contains("x='105' y='17.55' text-anchor='middle'")
+    }
+  })
+}
+
 test "the seed that's reported makes the same files again" with scenarios {
   with_files(() => {
     first = run_book("--easy 1 --title -x-")
