@@ -30,7 +30,7 @@ test "all of a title's lines run as its first letter does, and nothing else on t
     "\u{5d0}\u{628}\u{640}\u{710}\u{780}\u{7ca}\u{8a0}\u{fb1d}\u{fdfb}\u{fefc}\u{10900}\u{1e900}"
   rightward = "aЯ蛙\u{587}\u{904}\u{fb17}\u{ff21}\u{107ba}\u{11003}\u{1e7fe}\u{20000}"
   first = each((leftward + rightward).char_list())
-  (rest, line_count) = each(("!", 1), (" Frog".repeat(20), 2), (" צפרדע".repeat(20), 3))
+  (rest, line_count) = each(("!", 1), (" Frog".repeat(20), 2), (" צפרדע".repeat(25), 3))
 
   frame = Frame(:a4, "{opening}{first}{rest}")
   lines = frame.page_svg(1, frame.rules()).lines().filter(line => line.starts_with("<text"))

@@ -12,7 +12,7 @@ pub data Font { size: Int, is_bold: Bool = false }
 data Line { text: Text, width: Int }
 
 // Each line has `overhang` to spare both above and below.
-pub type Lettering { font: Font, lines: List<Line>, overhang: Int }
+pub type Lettering { font: Font, lines: List<Line>, overhang: Int, is_right_to_left: Bool }
 
 // These leave room for two accents on a letter.
 const usual_line_height = 140
@@ -74,13 +74,21 @@ fn overhang_of(text: Str) -> Int {
   ((accents.max() else 0) - 2).clamp(0, 28) * accent_height
 }
 
+// Goes by the first letter. These are the ranges that Unicode keeps for right-to-left scripts.
+fn runs_right_to_left(text: Str) -> Bool {
+  letter = text.chars.first_where(c => unicode.is_letter(c)) else return false
+  letter is '\u{590}'..='\u{8ff}' | '\u{fb1d}'..='\u{fdff}' | '\u{fe70}'..='\u{feff}'
+    | '\u{10800}'..='\u{10fff}' | '\u{1e800}'..='\u{1efff}'
+}
+
 // Wraps the text, and shrinks the font only if that isn't enough.
 pub fn fit(text: Str, take font: Font, room: Area) -> Lettering {
   claim result.height() <= room.height and result.width() <= room.width
 
   overhang = overhang_of(text)
+  is_right_to_left = runs_right_to_left(text)
   loop {
-    found = Lettering { font, lines: wrap(text, font, room.width), overhang }
+    found = Lettering { font, lines: wrap(text, font, room.width), overhang, is_right_to_left }
     if found.height() <= room.height and found.width() <= room.width { return found }
     if font.size <= 1 { panic("any command line fits in the smallest font") }
     font.size -= font.size.ceil_div(25)
@@ -95,13 +103,14 @@ pub fn Lettering.width(self) -> Int { @font.scaled(@lines.map(line => line.width
 pub fn Lettering.draw(self, room: Area) -> Html {
   var drawn = List<Html>()
   weight = if @font.is_bold { "bold" } else { "normal" }
+  direction: Str? = if @is_right_to_left { "rtl" } else { none }
   for at, line in @lines {
     x = millimeters(room.left + room.width / 2)
     y = millimeters(room.top + @font.scaled(at * @line_height() + @overhang + baseline))
     size = millimeters(@font.size)
     length = millimeters(@font.scaled(line.width))
     drawn.push(
-      "<text x='{x}' y='{y}' text-anchor='middle' font-size='{size}' font-weight='{weight}' textLength='{length}' lengthAdjust='spacingAndGlyphs'>{line.text}</text>\n"
+      "<text x='{x}' y='{y}' text-anchor='middle' font-size='{size}' font-weight='{weight}' direction='{direction}' textLength='{length}' lengthAdjust='spacingAndGlyphs'>{line.text}</text>\n"
     )
   }
 
