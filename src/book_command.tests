@@ -267,6 +267,18 @@ test "a file that's too large for a page is refused by name" with scenarios {
   })
 }
 
+test "the tallest puzzle fits under a title with a family or Scotland's flag" with scenarios {
+  family = "👨\u{200d}👩\u{200d}👧\u{200d}👦"
+  scotland = "🏴\u{e0067}\u{e0062}\u{e0073}\u{e0063}\u{e0074}\u{e007f}"
+  (paper, rows, title) =
+    each(("letter", 20, "Family Puzzles {family}"), ("a4", 21, "חידות Frog {scotland}!"))
+  with_files(() => {
+    write_file("tall.txt", "1\n" + "o\n".repeat(rows - 1))
+    expect run_book("--paper {paper} --title \"{title}\" tall.txt").stdout
+      == "Puzzle 1: {rows} pads\n 1\n" + " o\n".repeat(rows - 1)
+  })
+}
+
 test "an option that's out of range is refused" with scenarios {
   with_files(() => {
     options = each(
