@@ -67,6 +67,9 @@
   and its legend is at the foot of page 1.
 - A long title wraps, which leaves less room for puzzles, and past four lines it shrinks. Any run of
   spaces, tabs or line breaks in it is one space. Its lines move apart for up to 30 accents on one
-  letter. A heading shrinks or wraps to fit above its puzzle.
+  letter, but not for invisible characters. No emoji needs more height than 🐸, or is split across
+  lines. A heading shrinks or wraps to fit above its puzzle.
+- A title's first letter is the first character that Unicode calls a letter. Digits, accents and
+  direction marks don't count, in any script.
 - If a puzzle in a book may not need all its numbers, standard error says so, and gives its number.
 - If a page can't be saved, `book` exits with 2, and removes those that it had saved.

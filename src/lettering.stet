@@ -69,9 +69,13 @@ fn Line.add(edit self, text: Str, width: Int) {
 // Accents can be piled on one letter. Unicode's stream-safe format allows 30, so there's room for
 // those.
 fn overhang_of(text: Str) -> Int {
-  accents =
-    unicode.graphemes(text).map(each => each.chars.filter(c => unicode.char_width(c) == 0).size)
+  accents = unicode.graphemes(text).map(each => each.chars.filter(c => is_accent(c)).size)
   ((accents.max() else 0) - 2).clamp(0, 28) * accent_height
+}
+
+// Unicode counts some invisible characters as marks too, such as the one that selects an emoji.
+fn is_accent(c: Char) -> Bool {
+  unicode.category(c) is :nonspacing_mark | :enclosing_mark and not unicode.is_default_ignorable(c)
 }
 
 // Goes by the first letter. These are the ranges that Unicode keeps for right-to-left scripts.
