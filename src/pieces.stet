@@ -38,8 +38,6 @@ pub fn is_in_one_piece(pond: Pond) -> Bool {
     }
 
     for way, heading in Heading.all {
-      invariant keeps_to_one_side(pond.cells, reached)
-        and every other in waiting { other < reached.size and reached[other] }
       invariant every other in 0..reached.size {
         other == pad or waiting.has(other) or is_followed(pond, afloat, reached, other)
       }

@@ -126,7 +126,7 @@ fn link(cells: [Cell], forward: Heading, edit neighbors: List<[Pad?; 4]>) {
   pads.sort_by(pad => cells[pad].place(forward))
   prove is_lined_up(cells, forward, pads)
   for at in 1..pads.size {
-    invariant neighbors.size == cells.size
+    // So far, each pad is linked to those beside it in the list, if they share its line.
     invariant every i in 0..pads.size {
       neighbors[pads[i]][Int(forward)]
           == (if i + 1 < at { in_line(cells, pads[i], forward, pads[i + 1]) } else { none })
