@@ -126,6 +126,18 @@ test "a file fails as it does in solve, and is named" with scenarios {
   })
 }
 
+test "a file's uneven row comes before a repeated number above it or a joined row below it"
+    with scenarios {
+  with_files(() => {
+    write_file("uneven.txt", "1 1\no\no\ro\n")
+    expect_refused(
+      "uneven.txt",
+      2,
+      "uneven.txt: line 2: each row needs as many cells as the first, which has 2, but this one has 1. Note that water needs its .",
+    )
+  })
+}
+
 const nothing_to_solve = "every pad has its number, so nothing is left to solve"
 
 test "an answer isn't taken as a puzzle" with scenarios {
@@ -389,12 +401,35 @@ test "the example is medium seed 40, which only a book without it may have" with
   })
 }
 
+test "a level goes on past the example's seed" with scenarios {
+  with_files(() => {
+    expect run_book("--example --medium 2 --seed 39").stdout == example_listing + """
+      Puzzle 1: 16 pads, medium, seed 39
+       .  o  o  .  .
+       .  o  o  .  .
+       .  o  .  o  .
+       .  .  o  o  o
+       o  o  o  .  .
+       .  o  o  o  1
+
+      Puzzle 2: 16 pads, medium, seed 41
+       o  .  .  o  o  o
+       o  o  o  o  o  o
+       .  .  .  .  .  o
+       o  o  .  o  .  .
+       .  o  1  .  .  .
+
+      """
+  })
+}
+
 test "a file that repeats the example is refused, but only in a book that shows it" with scenarios {
   with_files(() => {
     write_file(
       "same.txt",
       each(
         "o o o o o .\no . o . o o\n1 o o o . .\no o o . . .",
+        " o  1  o  o\n o  o  .  o\n o  o  o  o\n .  .  .  .\n .  o  .  o\n .  .  o  o\n .  .  o  .\n",
         "o 1 o o\no 2 . o\n. . . .\no o o o\n. o . o\n. . o o\n. . o .",
       ),
     )

@@ -24,7 +24,7 @@ test "solve shows two orders when there are several" with scenarios {
   with_tool(() => {
     result = run_command("solve -", input: "1 o\no o\n")
     expect result.exit_code == 1
-    expect result.stdout is "1 2\n4 3\n\n1 4\n2 3\n" | "1 4\n2 3\n\n1 2\n4 3\n"
+    expect result.stdout == "1 4\n2 3\n\n1 2\n4 3\n"
     expect result.stderr == "frog: more than one order works, and these are two of them\n"
   })
 }
@@ -92,6 +92,12 @@ test "solve refuses rows that end in a carriage return or a form feed alone" wit
   with_tool(() => {
     expect run_command("solve -", input: "1 o\ro o\r") == joined_rows(1)
     expect run_command("solve -", input: "\n1 o o\u{c}. . o\n") == joined_rows(2)
+  })
+}
+
+test "a number that's repeated before a stray carriage return is reported first" with scenarios {
+  with_tool(() => {
+    expect run_command("solve -", input: "1 1\ro\no\n") == refusal(2, "two pads have the number 1")
   })
 }
 
@@ -277,6 +283,21 @@ test "fit prints a sound puzzle of the shape, from the marked start" with scenar
   })
 }
 
+test "fit takes an untidy drawing at each level that its shape can reach" with scenarios {
+  untidy = "\r\n  #####\r\n  o.o ##\r\n  S###\r\n  ###...\r\n"
+  with_tool(() => {
+    expect run_command("fit - --level hard --seed 5", input: untidy) == CommandResult {
+      stdout: " o  o  o  o  o  .\n o  .  o  .  o  o\n 1  o  o  o  .  .\n o  o  o  .  .  .\n",
+      stderr: "hard, seed 5: 16 pads, 0 numbers revealed, 8 forks, 3 jumps across sunken pads\n",
+    }
+
+    expect run_command("fit - --level expert --seed 5", input: untidy) == refusal(
+      1,
+      "no route of this drawing crosses sunken pads often enough to be expert. Try an easier --level",
+    )
+  })
+}
+
 test "the summary counts the doubtful numbers, and warns only if there are some" with scenarios {
   (jumps, warning) = each(
     (100, "1 number revealed, 1 fork, 0 jumps across sunken pads\n"),
@@ -432,7 +453,7 @@ test "the key is saved, but not over the input or the puzzle" with scenarios {
       and key.contains("Key: 4 pads")
       and key.contains(">4</text>")
     expect read_file("p.svg") is some(sheet) and not sheet.contains(">4</text>")
-    expect run_command("solve square.txt -k square.txt")
+    expect run_command("solve square.txt --key {each("square.txt", "./square.txt")}")
       == refusal(2, "--key would overwrite the input")
     expect run_command("solve square.txt -p x.svg -k ./x.svg").stderr
       == "frog: --key would overwrite the puzzle\n"
