@@ -1,6 +1,7 @@
 // These tests run the real main on a simulated machine.
 import server/scenarios { CommandResult, read_file, run_command, write_file }
 import ./reader
+import ./samples
 
 const own_files: List<(Text, Text)> = [
   ("mine.txt", ". 1 . o o\no o . o .\n. 5 . . o\n. o . o .\n"),
@@ -201,7 +202,7 @@ test "a book needs puzzles, and takes no --puzzle or --key" with scenarios {
 test "a puzzle that may not need all its numbers is pointed out" with scenarios {
   scenarios.run(
     () => {
-      solved = solve_quietly("1 2\n4 o", 1)
+      solved = samples.solved_text("1 2\n4 o")
       print_puzzles(
         [0, 3].map(doubtful => Entry { solved, source: :made(:easy, 1, doubtful) }),
         none,

@@ -1,16 +1,6 @@
 import ./model
 import ./pond { Pond }
-import ./puzzle { Clue, Puzzle }
-
-fn revealed(pond: Pond, order: [Size]) -> Solved {
-  var budget = Budget(1000)
-  clues = List.filled_by(order.size - 1, at => Clue { step: at + 1, pad: order[at + 1] })
-  :one(solved) = verdict.judge(Puzzle { pond, start: order[0], clues }, edit budget) else {
-    panic("a puzzle that shows its whole order has no other")
-  }
-
-  solved
-}
+import ./samples
 
 test "trimming keeps the order, and only the numbers that it needs" (bits: u16, pick: u16) {
   pond = Pond(model.cells_of(bits | 0x33))
@@ -19,13 +9,13 @@ test "trimming keeps the order, and only the numbers that it needs" (bits: u16, 
 
   order = orders[pick % orders.size]
   var budget = Budget(1_000_000)
-  trimmed = trim(revealed(pond, order), edit budget)
+  trimmed = trim(samples.revealed(pond, order), edit budget)
   expect trimmed.doubtful.is_empty() and model.is_tight(trimmed.solved.puzzle, order)
 }
 
 test "a number stays, and is counted as doubtful, if the search gives up" {
   var budget = Budget(1)
-  trimmed = trim(revealed(Pond(model.cells_of(0x33)), [0, 1, 3, 2]), edit budget)
+  trimmed = trim(samples.revealed(Pond(model.cells_of(0x33)), [0, 1, 3, 2]), edit budget)
   expect trimmed.solved.puzzle.clues.size == 3 and trimmed.doubtful.size == 3
 }
 
@@ -36,7 +26,7 @@ test "however soon the search gives up, a number that isn't doubtful is needed" 
   pond = Pond(model.cells_of(0xfff))
   orders = model.all_orders(Puzzle { pond, start: 0 })
   var budget = Budget(jumps)
-  trimmed = trim(revealed(pond, orders[pick % orders.size]), edit budget)
+  trimmed = trim(samples.revealed(pond, orders[pick % orders.size]), edit budget)
   puzzle = trimmed.solved.puzzle
   for index, clue in puzzle.clues {
     expect trimmed.doubtful.has(clue) or model.all_orders(puzzle.without_clue(index)).size > 1

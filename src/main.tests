@@ -4,6 +4,7 @@ import ./model
 import ./pond { Cell, Pond }
 import ./puzzle { Puzzle }
 import ./reader
+import ./samples
 
 fn with_tool(scene: fn()) {
   scenarios.run(main, autostart: false, files: [("square.txt", "1 2\no o\n")], scene)
@@ -309,10 +310,8 @@ test "the summary counts the doubtful numbers, and warns only if there are some"
 
   scenarios.run(
     () => {
-      var ample = Budget(100), budget = Budget(jumps)
-      :one(solved) =
-        verdict.judge(notation.parse_puzzle("1 2\n4 3"), edit ample) else panic("no order")
-      _ = present(clues.trim(solved, edit budget), "square")
+      var budget = Budget(jumps)
+      _ = present(clues.trim(samples.solved_text("1 2\n4 3"), edit budget), "square")
       0
     },
     autostart: false,

@@ -1,5 +1,6 @@
 import ./model
 import ./reader
+import ./samples
 
 test "a puzzle is read without the water around it" {
   puzzle = parse_puzzle("\n. . . .\r\n.  o 3 .\n. . . 1\n")
@@ -58,7 +59,7 @@ test "a puzzle reads back as it was written" (bits: u16, start: u8, step: u8, pa
 }
 
 fn expect_printed_in_full(cells: [Cell], seed: u64) {
-  (puzzle, view) = reader.scrambled(cells, seed)
+  (puzzle, view) = samples.scrambled(cells, seed)
   text = puzzle_text(puzzle)
   expect reader.view_of_text(text) == view
   expect text.lines().all(line => line.size == text.lines()[0].size)

@@ -4,12 +4,10 @@ import ./notation
 import ./pond { Cell, Pond }
 import ./puzzle { Clue, Puzzle }
 import ./reader
-import ./verdict { Budget }
+import ./samples
 
 fn entry_of(puzzle: Puzzle) -> Entry {
-  var budget = Budget(10_000)
-  :one(solved) = verdict.judge(puzzle, edit budget) else panic("no order")
-  Entry { solved, source: :made(:expert, u64.max_value(), 0) }
+  Entry { solved: samples.solved(puzzle), source: :made(:expert, u64.max_value(), 0) }
 }
 
 // The frog goes along the top row, and down the last column.

@@ -3,7 +3,7 @@ import ./model
 import ./notation
 import ./puzzle { Clue }
 import ./reader
-import ./verdict { Budget }
+import ./samples
 
 test "the puzzle shows each pad, the frog and the revealed numbers" {
   svg = puzzle_svg(notation.parse_puzzle("o . 1\no . 2"), "a <caption>")
@@ -14,12 +14,12 @@ test "the puzzle shows each pad, the frog and the revealed numbers" {
 }
 
 test "the puzzle shows any number of revealed numbers, and no others" (bits: u16, seed: u64) {
-  (puzzle, view) = reader.scrambled(model.cells_of(bits | 0x8661), seed)
+  (puzzle, view) = samples.scrambled(model.cells_of(bits | 0x8661), seed)
   expect reader.view_of_picture(puzzle_svg(puzzle, "")) == view
 }
 
 test "so it does with numbers of four digits" {
-  (puzzle, view) = reader.scrambled(model.full_rectangle(35, 30), 1)
+  (puzzle, view) = samples.scrambled(model.full_rectangle(35, 30), 1)
   expect view.any((_, shown) => (shown else 0) >= 1000)
   expect reader.view_of_picture(puzzle_svg(puzzle, "")) == view
 }
@@ -46,11 +46,9 @@ test "the key numbers every pad, draws every jump, and dashes the crossings" (
 
 fn expect_key_shows(route: [Cell]) {
   cells = pond.moved_to_corner(route)
-  clues = List.filled_by(route.size, step => Clue { step, pad: step })
-  var budget = Budget(1000), answer = reader.View()
+  var answer = reader.View()
   for step, cell in cells { answer[cell] = step + 1 }
-  :one(solved) =
-    verdict.judge(Puzzle { pond: Pond(cells), start: 0, clues }, edit budget) else panic("no order")
+  solved = samples.revealed(Pond(cells), List<Size>.filled_by(cells.size, step => step))
   reader.expect_key_to(answer, key_svg(solved, ""))
 }
 

@@ -1,5 +1,4 @@
 // Reads the program's text and pictures back as a reader would, with none of the program's parsers.
-import random
 import ./model
 import ./pond { Cell, Pond }
 import ./puzzle { Clue, Puzzle }
@@ -179,22 +178,6 @@ pub fn expect_key_to(puzzle: View, svg: Str) {
   }
 
   expect_legible(svg)
-}
-
-// Numbers the pads at random and reveals from none to all of them. Returns that puzzle, and what
-// the reader should see of it.
-pub fn scrambled(cells: [Cell], seed: u64) -> (Puzzle, View) {
-  var rng = random.new(seed), pads = List<Size>.filled_by(cells.size, pad => pad)
-  rng.shuffle(edit pads)
-  quarters_shown = rng.below(5)
-  var clues = List<Clue>(), view = View()
-  for step, pad in pads {
-    is_shown = step == 0 or rng.below(4) < quarters_shown
-    view[cells[pad]] = if is_shown { step + 1 } else { none }
-    if is_shown and step > 0 { clues.push(Clue { step, pad }) }
-  }
-
-  (Puzzle { pond: Pond(copy cells), start: pads[0], clues }, view)
 }
 
 // A rectangle on a book's page, in millimeters.
