@@ -1,4 +1,5 @@
 import ./model
+import ./samples
 
 fn built(plan: Plan, seed: i128) -> Puzzle? {
   var rng = random.new(seed), budget = Budget(10_000)
@@ -52,11 +53,10 @@ test "a pond with no room to spare still gets a puzzle" {
   expect model.is_tight(made.solved.puzzle, made.solved.order)
 }
 
-// Whether any choice of cells has a route for the plan. Each side has to be at most 4.
+// Whether any choice of cells has a route for the plan. It tries them all, so keep the pond small.
 fn is_possible(plan: Plan) -> Bool {
-  for bits in 1..1 << (4 * plan.height) {
-    cells = model.cells_of(u16(bits))
-    if cells.size != plan.pads or cells.any(cell => cell.x >= plan.width) { continue }
+  for cells in samples.all_shapes(plan.width, plan.height) {
+    if cells.size != plan.pads { continue }
     for start in 0..cells.size {
       orders = model.all_orders(Puzzle { pond: Pond(cells), start })
       if orders.any(order => model.is_hard_enough(plan.level, cells, order)) { return true }

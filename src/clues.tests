@@ -3,7 +3,7 @@ import ./pond { Pond }
 import ./samples
 
 test "trimming keeps the order, and only the numbers that it needs" (bits: u16, pick: u16) {
-  pond = Pond(model.cells_of(bits | 0x33))
+  pond = Pond(samples.shape(samples.with_corner_square, bits))
   orders = model.all_orders(Puzzle { pond, start: 0 })
   if orders.is_empty() { return }
 
@@ -15,7 +15,7 @@ test "trimming keeps the order, and only the numbers that it needs" (bits: u16, 
 
 test "a number stays, and is counted as doubtful, if the search gives up" {
   var budget = Budget(1)
-  trimmed = trim(samples.revealed(Pond(model.cells_of(0x33)), [0, 1, 3, 2]), edit budget)
+  trimmed = trim(samples.revealed(Pond(samples.full_rectangle(2, 2)), [0, 1, 3, 2]), edit budget)
   expect trimmed.solved.puzzle.clues.size == 3 and trimmed.doubtful.size == 3
 }
 
@@ -23,7 +23,7 @@ test "however soon the search gives up, a number that isn't doubtful is needed" 
   pick: u16,
   jumps: u8,
 ) {
-  pond = Pond(model.cells_of(0xfff))
+  pond = Pond(samples.full_rectangle(4, 3))
   orders = model.all_orders(Puzzle { pond, start: 0 })
   var budget = Budget(jumps)
   trimmed = trim(samples.revealed(pond, orders[pick % orders.size]), edit budget)

@@ -1,4 +1,5 @@
 import ./model
+import ./samples
 
 test "a shape gets a sound puzzle if it has one, and the true reason if not" (
   bits: u16,
@@ -7,7 +8,14 @@ test "a shape gets a sound puzzle if it has one, and the true reason if not" (
   seed: u64,
 ) {
   // Leaving out three corners keeps the model quick.
-  pond = Pond(model.cells_of((bits & 0x6ff6) | 1))
+  sketch = """
+    #??.
+    ????
+    ????
+    .??.
+    """
+
+  pond = Pond(samples.shape(sketch, bits))
   shape = Shape { pond, start: marked.map(pick => Pad(pick % pond.pad_count())) }
   var orders = List<List<Pad>>()
   for start in 0..pond.pad_count() {
@@ -36,13 +44,13 @@ test "a full square gets a puzzle at every level" {
 
 test "a full rectangle is too easy just when fit says so" {
   (width, height) = each((2, 2), (2, 3), (3, 2), (3, 3), (4, 2), (2, 5), (3, 4))
-  (pond, level) = (Pond(model.full_rectangle(width, height)), each(Level.all))
+  (pond, level) = (Pond(samples.full_rectangle(width, height)), each(Level.all))
   expect is_too_easy(pond, level)
     == (fit(Shape { pond, start: none }, level, 1, 1) is :too_few_crossings)
 }
 
 test "a pond with too many orders to list isn't called too easy" {
-  expect not is_too_easy(Pond(model.full_rectangle(10, 10)), :expert)
+  expect not is_too_easy(Pond(samples.full_rectangle(10, 10)), :expert)
 }
 
 test "two large pieces are refused at once" {

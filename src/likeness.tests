@@ -1,6 +1,7 @@
 import ./model
 import ./notation
 import ./pond { Pond }
+import ./samples
 
 fn is_found(puzzle: Puzzle, earlier: Puzzle) -> Bool {
   var catalog = Catalog()
@@ -23,16 +24,19 @@ test "another start or another pad does" {
   expect not is_repeat(each("o o o\n. . 1", "1 o o\n. o .", "1 o o\n. o o"), "1 o o\n. . o")
 }
 
-fn puzzle_of(bits: u16, pick: u8) -> Puzzle {
-  cells = model.cells_of(bits)
-  Puzzle { pond: Pond(cells), start: pick % cells.size }
-}
-
 test "each of the eight images of a puzzle repeats it, however it's spread out" (
   bits: u16,
   pick: u8,
 ) {
-  puzzle = puzzle_of(bits | 0x0020, pick)
+  sketch = """
+    ????
+    ?#??
+    ????
+    ????
+    """
+
+  cells = samples.shape(sketch, bits)
+  puzzle = Puzzle { pond: Pond(cells), start: pick % cells.size }
   var grid = model.grid_of(puzzle)
   if each(false, true) { grid.reverse() }
   for _ in 0..each(0..4) { grid = model.quarter_turn(grid) }
@@ -42,10 +46,9 @@ test "each of the eight images of a puzzle repeats it, however it's spread out" 
 
 test "among all the puzzles of three pads in 3 by 3, repeats are found as the model finds them" {
   var catalog = Catalog()
-  for bits in 0..0x800 {
-    if bits & 0x888 != 0 or model.cells_of(u16(bits)).size != 3 { continue }
-    for pick in 0..3 {
-      puzzle = puzzle_of(u16(bits), u8(pick))
+  for cells in samples.all_shapes(3, 3).filter(shape => shape.size == 3) {
+    for start in 0..3 {
+      puzzle = Puzzle { pond: Pond(cells), start }
       expected = catalog.puzzles.find_where(other => model.repeats(puzzle, other))
       expect catalog.find_repeat(puzzle) == expected
       if expected is none { catalog.add(puzzle) }

@@ -254,7 +254,7 @@ test "make says why no such puzzle exists, and saves no picture" with scenarios 
 test "make never gives up on a small full pond, and refuses it only if it has no puzzle"
     with scenarios {
   (level, width, height) = (each(Level.all), each(1..=4), each(1..=3))
-  cells = model.full_rectangle(width, height)
+  cells = samples.full_rectangle(width, height)
   has_one = any start in 0..cells.size {
     model.all_orders(Puzzle { pond: Pond(cells), start })
       .any(order => model.is_hard_enough(level, cells, order))
@@ -346,8 +346,15 @@ test "however a shape is drawn, fit prints exactly its pads, or it has no route"
   hand: Hand,
   seed: u64,
 ) with scenarios {
-  // With eleven pads at most, the model is quick. Two are always drawn.
-  cells = model.cells_of((bits & 0x6f76) | 0x0060)
+  // With eleven pads at most, the model is quick.
+  sketch = """
+    .??.
+    ?##.
+    ????
+    .??.
+    """
+
+  cells = samples.shape(sketch, bits)
   start = marked.map(pick => cells[pick % cells.size])
   has_route = cells.any(
     first => (start else first) == first

@@ -61,20 +61,6 @@ pub fn is_hard_enough(level: Level, cells: [Cell], order: [Size]) -> Bool {
   }
 }
 
-// Returns the cells of a 4 by 4 grid whose bits are set.
-pub fn cells_of(bits: u16) -> List<Cell> {
-  var cells = List<Cell>()
-  for index in 0..16 {
-    if (bits >> index) & 1 == 1 { cells.push(Cell { x: index % 4, y: index / 4 }) }
-  }
-
-  cells
-}
-
-pub fn full_rectangle(width: Size, height: Size) -> List<Cell> {
-  List.filled_by(width * height, at => Cell { x: at % width, y: at / width })
-}
-
 // Whether this is the only order, and another would work if any one number were hidden.
 pub fn is_tight(puzzle: Puzzle, order: [Size]) -> Bool {
   orders = all_orders(puzzle)

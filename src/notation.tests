@@ -1,4 +1,3 @@
-import ./model
 import ./reader
 import ./samples
 
@@ -49,7 +48,14 @@ test "a row of water has to be even too" {
 }
 
 test "a puzzle reads back as it was written" (bits: u16, start: u8, step: u8, pad: u8) {
-  cells = pond.moved_to_corner(model.cells_of(bits | 0x8000))
+  sketch = """
+    ????
+    ????
+    ????
+    ???#
+    """
+
+  cells = pond.moved_to_corner(samples.shape(sketch, bits))
   var puzzle = Puzzle { pond: Pond(cells), start: start % cells.size }
   clue = Clue { step: step % cells.size, pad: pad % cells.size }
   if clue.step != 0 and clue.pad != puzzle.start { puzzle.clues.push(clue) }
@@ -70,11 +76,18 @@ fn expect_printed_in_full(cells: [Cell], seed: u64) {
 }
 
 test "any number of revealed numbers are printed, and read back" (bits: u16, seed: u64) {
-  expect_printed_in_full(pond.moved_to_corner(model.cells_of(bits | 0x8660)), seed)
+  sketch = """
+    ????
+    ?##?
+    ?##?
+    ???#
+    """
+
+  expect_printed_in_full(pond.moved_to_corner(samples.shape(sketch, bits)), seed)
 }
 
 test "so are numbers of three digits" {
-  expect_printed_in_full(model.full_rectangle(12, 10), u64(each(0..5)))
+  expect_printed_in_full(samples.full_rectangle(12, 10), u64(each(0..5)))
 }
 
 table Stroke      | text: Str {

@@ -14,18 +14,32 @@ test "the puzzle shows each pad, the frog and the revealed numbers" {
 }
 
 test "the puzzle shows any number of revealed numbers, and no others" (bits: u16, seed: u64) {
-  (puzzle, view) = samples.scrambled(model.cells_of(bits | 0x8661), seed)
+  sketch = """
+    #???
+    ?##?
+    ?##?
+    ???#
+    """
+
+  (puzzle, view) = samples.scrambled(samples.shape(sketch, bits), seed)
   expect reader.view_of_picture(puzzle_svg(puzzle, "")) == view
 }
 
 test "so it does with numbers of four digits" {
-  (puzzle, view) = samples.scrambled(model.full_rectangle(35, 30), 1)
+  (puzzle, view) = samples.scrambled(samples.full_rectangle(35, 30), 1)
   expect view.any((_, shown) => (shown else 0) >= 1000)
   expect reader.view_of_picture(puzzle_svg(puzzle, "")) == view
 }
 
 test "the order in which pads are listed leaves no trace" (bits: u16) {
-  cells = model.cells_of(bits | 0x8001)
+  sketch = """
+    #???
+    ????
+    ????
+    ???#
+    """
+
+  cells = samples.shape(sketch, bits)
   last = cells.size - 1
   forward = Puzzle { pond: Pond(cells), start: 0, clues: [Clue { step: 1, pad: last }] }
   backward = Puzzle { pond: Pond(cells.reversed()), start: last, clues: [Clue { step: 1, pad: 0 }] }
@@ -36,7 +50,14 @@ test "the key numbers every pad, draws every jump, and dashes the crossings" (
   bits: u16,
   pick: u16,
 ) {
-  pond = Pond(model.cells_of(bits | 0x0667))
+  sketch = """
+    ###?
+    ?##?
+    ?##?
+    ????
+    """
+
+  pond = Pond(samples.shape(sketch, bits))
   orders = model.all_orders(Puzzle { pond, start: 0 })
   if orders.is_empty() { return }
 

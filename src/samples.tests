@@ -1,10 +1,50 @@
-// Puzzles for the other tests to work on.
+// Shapes and puzzles for the other tests to work on.
 import random
 import ./notation
 import ./pond { Cell, Pad, Pond }
 import ./puzzle { Clue, Puzzle }
 import ./reader { View }
 import ./verdict { Budget, Solved }
+
+// Returns a sketch's cells in reading order. A # is a pad, and a . is water. A ? may be either, and
+// `choices` has a bit to decide each cell of a 4 by 4 sketch.
+pub fn shape(sketch: Str, choices: u16 = 0) -> List<Cell> {
+  var cells = List<Cell>()
+  for y, row in sketch.lines() {
+    for x, symbol in row.bytes {
+      is_chosen = symbol == '?' and (choices >> (4 * y + x)) & 1 == 1
+      if symbol == '#' or is_chosen { cells.push(Cell { x, y }) }
+    }
+  }
+
+  cells
+}
+
+pub const with_corner_pad = """
+  #???
+  ????
+  ????
+  ????
+  """
+
+pub const with_corner_square = """
+  ##??
+  ##??
+  ????
+  ????
+  """
+
+pub fn full_rectangle(width: Size, height: Size) -> List<Cell> {
+  List.filled_by(width * height, at => Cell { x: at % width, y: at / width })
+}
+
+// Lists every way to put one or more pads in a small rectangle.
+pub fn all_shapes(width: Size, height: Size) -> List<List<Cell>> {
+  var shapes: List<List<Cell>> = [[]]
+  for cell in full_rectangle(width, height) { shapes += shapes.map(earlier => earlier + [cell]) }
+
+  shapes[1..]
+}
 
 pub fn solved(puzzle: Puzzle) -> Solved {
   var budget = Budget(10_000)
@@ -34,4 +74,13 @@ pub fn scrambled(cells: [Cell], seed: u64) -> (Puzzle, View) {
   }
 
   (Puzzle { pond: Pond(copy cells), start: pads[0], clues }, view)
+}
+
+test "a sketch's ? follows its own bit, and nothing else does" {
+  expect shape("#?\n.?", 0) == [Cell { x: 0, y: 0 }]
+  expect shape("#?\n.?", 0b11_0000) == [Cell { x: 0, y: 0 }, Cell { x: 1, y: 1 }]
+}
+
+test "all the shapes of 3 by 3 are listed, each once" {
+  expect all_shapes(3, 3).size == 511 and Set.of(all_shapes(3, 3)).size == 511
 }

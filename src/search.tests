@@ -1,9 +1,13 @@
 import ./model
+import ./samples
 
 const no_limits = Limits { orders: Int.max_value(), jumps: Int.max_value() }
 
-fn row_of_three(start: Pad) -> Puzzle { Puzzle { pond: Pond(model.cells_of(0b111)), start } }
-fn full_square() -> Puzzle { Puzzle { pond: Pond(model.cells_of(0xffff)), start: 0 } }
+fn row_of_three(start: Pad) -> Puzzle { Puzzle { pond: Pond(samples.full_rectangle(3, 1)), start } }
+
+fn full_square() -> Puzzle {
+  Puzzle { pond: Pond(samples.full_rectangle(4, 4)), start: 0 }
+}
 
 test "the frog never turns back" {
   expect find_orders(row_of_three(0), no_limits).orders == [[0, 1, 2]]
@@ -32,9 +36,8 @@ fn expect_same_as_model(puzzle: Puzzle, seed: u64) {
 }
 
 test "every pond of 3 by 3 has the model's orders, from every start" {
-  for bits in u16(1)..=0x777 {
-    if bits & 0x888 != 0 { continue }
-    pond = Pond(model.cells_of(bits))
+  for cells in samples.all_shapes(3, 3) {
+    pond = Pond(cells)
     for start in 0..pond.pad_count() { expect_same_as_model(Puzzle { pond, start }, 0) }
   }
 }
@@ -45,14 +48,20 @@ test "any clues leave the model's orders, even ones that clash" (
   picks: List<(u8, u8)>,
   seed: u64,
 ) {
-  pond = Pond(model.cells_of(bits | 1))
+  pond = Pond(samples.shape(samples.with_corner_pad, bits))
   count = pond.pad_count()
   clues = picks.first_items(3).map(((step, pad)) => Clue { step: step % count, pad: pad % count })
   expect_same_as_model(Puzzle { pond, start: start % count, clues }, seed)
 }
 
 test "two dead ends are seen without trying a jump" {
-  // The pads at the top right and the bottom left each stick out of a block of nine.
-  findings = find_orders(Puzzle { pond: Pond(model.cells_of(0x177f)), start: 0 }, no_limits)
+  sketch = """
+    ####
+    ###.
+    ###.
+    #...
+    """
+
+  findings = find_orders(Puzzle { pond: Pond(samples.shape(sketch)), start: 0 }, no_limits)
   expect findings == Findings { orders: [], is_complete: true, jumps_tried: 0 }
 }
