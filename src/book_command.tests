@@ -1,6 +1,6 @@
 // These tests run the real main on a simulated machine.
 import server/scenarios { CommandResult, read_file, run_command, write_file }
-import ./reader
+import ./book_reader
 import ./samples
 
 const own_files: List<(Text, Text)> = [
@@ -28,7 +28,7 @@ fn saved_pages(folder: Str) -> List<Text> {
 fn run_book(arguments: Str, folder: Str = "b") -> CommandResult {
   result = run_command("book --out {folder} {arguments}")
   expect result.exit_code == 0
-  _ = reader.expect_book_of(result.stdout, saved_pages(folder))
+  _ = book_reader.expect_book_of(result.stdout, saved_pages(folder))
   result
 }
 
@@ -44,7 +44,7 @@ test "a book lists its puzzles by level, under their headings" with scenarios {
       `--medium 1 --easy 2 --seed 1 --title "Tom & Jo's <Pond>" --paper letter --per-page 2`
     )
     expect result.stderr == "seed 1: 3 puzzles, 3 pages\n"
-    expect reader.expect_book_of(result.stdout, saved_pages("b")) == [2, 1, 3]
+    expect book_reader.expect_book_of(result.stdout, saved_pages("b")) == [2, 1, 3]
     for svg in saved_pages("b") {
       expect svg.contains(`width="215.9mm"`)
         and svg.contains(">Tom &amp; Jo&#39;s &lt;Pond&gt;</text>")
@@ -221,7 +221,7 @@ test "by default, a page is A4, and has four puzzles under the program's name" w
   with_files(() => {
     result = run_book("--easy 3 -s 1 a.txt b.txt", "new/deep")
     svgs = saved_pages("new/deep")
-    expect reader.expect_book_of(result.stdout, svgs) == [4, 1, 5]
+    expect book_reader.expect_book_of(result.stdout, svgs) == [4, 1, 5]
     expect svgs.all(
       svg => svg.contains(`width="210mm"`) and svg.contains(">The Frog Never Turns Back</text>")
     )
@@ -340,7 +340,7 @@ test "the example comes first, and isn't numbered or counted" with scenarios {
   with_files(() => {
     result = run_book("--example --easy 2 --seed 1")
     expect result.stderr == "seed 1: 2 puzzles, 2 pages\n"
-    expect reader.expect_book_of(result.stdout, saved_pages("b")) == [2, 2]
+    expect book_reader.expect_book_of(result.stdout, saved_pages("b")) == [2, 2]
     expect result.stdout == example_listing + run_book("--easy 2 --seed 1", "c").stdout
     expect run_book("--example a.txt", "d").stdout
       == example_listing + "Puzzle 1: 4 pads\n1 o o\n. . o\n"
@@ -353,7 +353,7 @@ test "the seed and the effort don't choose the example, and --per-page leaves it
     result =
       run_book("--easy 1 --medium 2 --seed 7 --example --paper letter --per-page 1 --effort 2")
     expect result.stderr == "seed 7: 3 puzzles, 4 pages\n"
-    expect reader.expect_book_of(result.stdout, saved_pages("b")) == [1, 1, 1, 3]
+    expect book_reader.expect_book_of(result.stdout, saved_pages("b")) == [1, 1, 1, 3]
     expect result.stdout == example_listing + """
       Puzzle 1: 10 pads, easy, seed 7
        .  1  o
@@ -388,7 +388,7 @@ test "a file that doesn't fit below the example begins on page 2" with scenarios
     write_file("tall.txt", tall)
     result = run_book("--example tall.txt")
     expect result.stdout == example_listing + "Puzzle 1: 3 pads\n{tall}"
-    expect reader.expect_book_of(result.stdout, saved_pages("b")) == [0, 1, 1]
+    expect book_reader.expect_book_of(result.stdout, saved_pages("b")) == [0, 1, 1]
   })
 }
 

@@ -1,5 +1,6 @@
 // These tests run the real main on a simulated machine.
 import server/scenarios { CommandResult, read_file, run_command, write_file }
+import ./key_reader
 import ./model
 import ./pond { Cell, Pond }
 import ./puzzle { Puzzle }
@@ -424,7 +425,7 @@ test "both pictures are of the puzzle that was printed, and the key solves it" w
     printed = reader.view_of_text(result.stdout)
     expect result.exit_code == 0
     expect read_file("p.svg") is some(sheet) and reader.view_of_picture(sheet) == printed
-    reader.expect_key_to(printed, read_file("k.svg") else panic("no key"))
+    key_reader.expect_key_to(printed, read_file("k.svg") else panic("no key"))
   })
 }
 
@@ -437,7 +438,7 @@ test "solve draws the puzzle that it read, and the order that it printed" with s
       and reader.view_of_picture(sheet) == reader.view_of_text(puzzle)
     key = read_file("k.svg") else panic("no key")
     expect reader.view_of_picture(key) == reader.view_of_text(result.stdout)
-    reader.expect_key_to(reader.view_of_text(puzzle), key)
+    key_reader.expect_key_to(reader.view_of_text(puzzle), key)
   })
 }
 

@@ -1,9 +1,9 @@
+import ./book_reader
 import ./frame { Paper }
 import ./layout { TooLarge }
 import ./notation
 import ./pond { Cell, Pond }
 import ./puzzle { Clue, Puzzle }
-import ./reader
 import ./samples
 
 fn entry_of(puzzle: Puzzle) -> Entry {
@@ -36,7 +36,10 @@ fn counts(
     listing.push("{entry.heading(at + 1)}\n{notation.puzzle_text(entry.solved.puzzle)}")
   }
 
-  reader.expect_book_of(listing.join("\n"), List.filled_by(pages.count(), at => pages.svg(at + 1)))
+  book_reader.expect_book_of(
+    listing.join("\n"),
+    List.filled_by(pages.count(), at => pages.svg(at + 1)),
+  )
 }
 
 test "small puzzles fill their pages, and keys go six to a page" {
@@ -106,7 +109,7 @@ test "the puzzles get the room that the example leaves, or begin on page 2" {
 
 test "the example keeps its size under the longest title" {
   frame = Frame(each(Paper.all), "Frogs ".repeat(each(0, 500)))
-  page = reader.view_of_page(Pages([corner(2, 2)], frame, 4, example.solved()).svg(1))
+  page = book_reader.view_of_page(Pages([corner(2, 2)], frame, 4, example.solved()).svg(1))
   expect 6.8 < page.figures[0].pad_size < 7.2
 }
 

@@ -1,4 +1,5 @@
 import random
+import ./key_reader
 import ./model
 import ./notation
 import ./puzzle { Clue }
@@ -70,7 +71,7 @@ fn expect_key_shows(route: [Cell]) {
   var answer = reader.View()
   for step, cell in cells { answer[cell] = step + 1 }
   solved = samples.revealed(Pond(cells), List<Size>.filled_by(cells.size, step => step))
-  reader.expect_key_to(answer, key_svg(solved, ""))
+  key_reader.expect_key_to(answer, key_svg(solved, ""))
 }
 
 // The frog hops about a full rectangle until it's stuck. The narrower that is, the more often it
