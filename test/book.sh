@@ -1,11 +1,7 @@
 #!/bin/sh
 # Makes books with the built program, $PROGRAM, at sizes that are too slow for the other tests.
 set -eu
-
-fail() {
-  echo "$1"
-  exit 1
-}
+. "$(dirname "$0")/helpers.sh"
 
 # Expects `book` to exit with $1, print nothing and save nothing.
 expect_refusal() {
@@ -41,12 +37,7 @@ grep -q 'found 0 easy puzzles, and then 200 seeds in a row, from 1,' message ||
   fail "an unclear message: $(cat message)"
 
 # Where solve gives up, so does book.
-{
-  echo '1 o o o o o o o o o . .'
-  yes 'o o o o o o o o . . . .' | head -n 7
-  yes '. . . . . . . . o . o .' | head -n 2
-  yes '. . . . . . . . . o . o' | head -n 2
-} > trapped.txt
+trapped_puzzle > trapped.txt
 expect_refusal 3 trapped.txt
 grep -q trapped.txt message || fail "the file isn't named: $(cat message)"
 

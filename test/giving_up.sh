@@ -1,20 +1,10 @@
 #!/bin/sh
 # Checks what the built program, $PROGRAM, says when a search reaches its limit.
 set -eu
+. "$(dirname "$0")/helpers.sh"
 
-fail() {
-  echo "$1"
-  exit 1
-}
-
-# The frog can get to either small square, but not back. The search can't try every way round the
-# large one, so it mustn't claim to know the answer.
-{
-  echo '1 o o o o o o o o o . .'
-  yes 'o o o o o o o o . . . .' | head -n 7
-  yes '. . . . . . . . o . o .' | head -n 2
-  yes '. . . . . . . . . o . o' | head -n 2
-} > trapped.txt
+# The search can't finish, so solve mustn't claim to know the answer.
+trapped_puzzle > trapped.txt
 code=0
 "$PROGRAM" solve trapped.txt 2> message || code=$?
 [ "$code" = 3 ] && grep -q 'gave up' message || fail "expected solve to give up, but got $code"

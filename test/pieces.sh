@@ -1,11 +1,7 @@
 #!/bin/sh
 # Checks that the built program, $PROGRAM, refuses a pond in pieces at once, however large it is.
 set -eu
-
-fail() {
-  echo "$1"
-  exit 1
-}
+. "$(dirname "$0")/helpers.sh"
 
 # Prints a full rectangle of $1 columns and $2 rows, with two pads beyond its bottom right corner.
 pond_in_pieces() {

@@ -1,13 +1,9 @@
 #!/bin/sh
 # Runs the built program, $PROGRAM, at sizes that are too slow for the other tests.
 set -eu
+. "$(dirname "$0")/helpers.sh"
 
 shapes=$(dirname "$0")/../shapes
-
-fail() {
-  echo "$1"
-  exit 1
-}
 
 # These list the pads in reading order, each as its number or an o.
 printed_pads() { grep -oE '[0-9]+|o' "$1"; }
