@@ -3,21 +3,6 @@ import server/scenarios { CommandResult, read_file, run_command, write_file }
 import ./book_reader
 import ./samples
 
-const own_files: List<(Text, Text)> = [
-  ("mine.txt", ". 1 . o o\no o . o .\n. 5 . . o\n. o . o .\n"),
-  ("a.txt", "1 o o\n. . o\n"),
-  ("b.txt", "o o o\n. . 1\n"),
-  ("turned.txt", "o o\n. .\n. o\n. 1\n"),
-  ("two.txt", "1 o\no o\n"),
-]
-
-fn with_files(scene: fn()) {
-  scenarios.run(main, autostart: false, () => {
-    for (name, text) in own_files { write_file(name, text) }
-    scene()
-  })
-}
-
 fn saved_pages(folder: Str) -> List<Text> {
   var svgs = List<Text>()
   while read_file("{folder}/page-{(svgs.size + 1).zero_pad(3)}.svg") is some(svg) { svgs.push(svg) }
@@ -33,13 +18,12 @@ fn run_book(arguments: Str, folder: Str = "b") -> CommandResult {
 }
 
 fn expect_refused(arguments: Str, exit_code: u8, message: Str) {
-  expect run_command("book --out b {arguments}")
-    == CommandResult { exit_code, stderr: "frog: {message}\n" }
+  expect run_command("book --out b {arguments}") == refusal(exit_code, message)
   expect run_command("solve b").stderr == "frog: \"b\": no such file or folder\n"
 }
 
 test "a book lists its puzzles by level, under their headings" with scenarios {
-  with_files(() => {
+  with_tool(() => {
     result = run_book(
       `--medium 1 --easy 2 --seed 1 --title "Tom & Jo's <Pond>" --paper letter --per-page 2`
     )
@@ -77,7 +61,7 @@ test "a book lists its puzzles by level, under their headings" with scenarios {
 test "each is the puzzle that make prints for its seed and effort" with scenarios {
   (arguments, seeds, effort) =
     each(("--easy 3 --seed 245", "245 247 248", 1), ("--easy 1 -s 11", "11", 2))
-  with_files(() => {
+  with_tool(() => {
     var expected = List<Text>()
     for seed in seeds.words() {
       grid = run_command("make -l easy -s {seed} --effort {effort}").stdout
@@ -92,28 +76,28 @@ test "each is the puzzle that make prints for its seed and effort" with scenario
 }
 
 test "my files come last, as I wrote them, and no new puzzle repeats them" with scenarios {
-  with_files(() => {
+  with_tool(() => {
     expect run_book("--easy 1 --seed 4 mine.txt").stdout
       == "Puzzle 1: 10 pads, easy, seed 5\n .  o  o  .\n o  o  o  1\n .  o  .  o\n .  o  o  .\n\nPuzzle 2: 10 pads\n .  1  .  o  o\n o  o  .  o  .\n .  5  .  .  o\n .  o  .  o  .\n"
   })
 }
 
 test "the same pads with another start are another puzzle" with scenarios {
-  with_files(() => {
+  with_tool(() => {
     expect run_book("a.txt b.txt").stdout
       == "Puzzle 1: 4 pads\n1 o o\n. . o\n\nPuzzle 2: 4 pads\no o o\n. . 1\n"
   })
 }
 
 test "two files that repeat each other are both named" with scenarios {
-  with_files(() => {
+  with_tool(() => {
     expect_refused("mine.txt a.txt b.txt turned.txt", 1, "turned.txt repeats a.txt")
     expect_refused("a.txt a.txt", 1, "a.txt repeats a.txt")
   })
 }
 
 test "a file fails as it does in solve, and is named" with scenarios {
-  with_files(() => {
+  with_tool(() => {
     expect_refused("--easy 1 --seed 1 two.txt", 1, "two.txt: more than one order works")
     expect_refused("a.txt x", 2, "\"x\": no such file or folder")
     write_file("latin1.txt", [u8('1'), ' ', 0xf6])
@@ -129,7 +113,7 @@ test "a file fails as it does in solve, and is named" with scenarios {
 
 test "a file's uneven row comes before a repeated number above it or a joined row below it"
     with scenarios {
-  with_files(() => {
+  with_tool(() => {
     write_file("uneven.txt", "1 1\no\no\ro\n")
     expect_refused(
       "uneven.txt",
@@ -142,7 +126,7 @@ test "a file's uneven row comes before a repeated number above it or a joined ro
 const nothing_to_solve = "every pad has its number, so nothing is left to solve"
 
 test "an answer isn't taken as a puzzle" with scenarios {
-  with_files(() => {
+  with_tool(() => {
     answer = " 3  2  1  .\n .  8  9 10\n 4  .  5  .\n .  7  6  .\n"
     write_file("answer.txt", answer)
     expect run_command("solve answer.txt") == CommandResult { stdout: answer }
@@ -151,7 +135,7 @@ test "an answer isn't taken as a puzzle" with scenarios {
 }
 
 test "that's checked as soon as the file has solved, and before any repeats" with scenarios {
-  with_files(() => {
+  with_tool(() => {
     write_file("answer.txt", "1 2 3\n. . 4\n")
     write_file("wrong.txt", "1 3 2\n")
     expect_refused(
@@ -164,7 +148,7 @@ test "that's checked as soon as the file has solved, and before any repeats" wit
 }
 
 test "one pad without a number is enough, and so is a single pad" with scenarios {
-  with_files(() => {
+  with_tool(() => {
     write_file("nearly.txt", "1 2 3\n. . o\n")
     write_file("one.txt", "1\n")
     expect run_book("nearly.txt one.txt").stdout
@@ -174,7 +158,7 @@ test "one pad without a number is enough, and so is a single pad" with scenarios
 
 test "a book takes a file with any of its numbers showing, but not with all" with scenarios {
   words = List.filled_by(each(1..=4), at => if at == 0 { "1" } else { each("o", "{at + 1}") })
-  with_files(() => {
+  with_tool(() => {
     write_file("row.txt", words.join(each(" ", " . ")))
     if words.size == 1 or words.has("o") {
       _ = run_book("row.txt")
@@ -185,7 +169,7 @@ test "a book takes a file with any of its numbers showing, but not with all" wit
 }
 
 test "a book needs puzzles, and takes no --puzzle or --key" with scenarios {
-  with_files(() => {
+  with_tool(() => {
     expect_refused(
       each("", "--easy 0"),
       2,
@@ -218,7 +202,7 @@ test "a puzzle that may not need all its numbers is pointed out" with scenarios 
 }
 
 test "by default, a page is A4, and has four puzzles under the program's name" with scenarios {
-  with_files(() => {
+  with_tool(() => {
     result = run_book("--easy 3 -s 1 a.txt b.txt", "new/deep")
     svgs = saved_pages("new/deep")
     expect book_reader.expect_book_of(result.stdout, svgs) == [4, 1, 5]
@@ -233,7 +217,7 @@ test "by default, a page is A4, and has four puzzles under the program's name" w
 
 test "a Hebrew or Arabic title runs from right to left on every page" with scenarios {
   title = each("חידות Frog לילדים!", "ألغاز الضفدع!")
-  with_files(() => {
+  with_tool(() => {
     _ = run_book("--title \"{title}\" a.txt")
     for svg in saved_pages("b") {
       [line] =
@@ -245,7 +229,7 @@ test "a Hebrew or Arabic title runs from right to left on every page" with scena
 }
 
 test "the seed that's reported makes the same files again" with scenarios {
-  with_files(() => {
+  with_tool(() => {
     first = run_book("--easy 1 --title -x-")
     seed = first.stderr.trim_prefix("seed ").cut(':').0
     expect run_book("--easy 1 --title -x- --seed {seed}", "c") == first
@@ -255,11 +239,10 @@ test "the seed that's reported makes the same files again" with scenarios {
 }
 
 test "a folder that isn't empty is refused, and left as it was" with scenarios {
-  with_files(() => {
+  with_tool(() => {
     _ = run_book("a.txt")
     before = saved_pages("b")
-    expect run_command("book --out b --easy 1 --seed 9")
-      == CommandResult { exit_code: 2, stderr: "frog: b isn't empty\n" }
+    expect run_command("book --out b --easy 1 --seed 9") == refusal(2, "b isn't empty")
     expect saved_pages("b") == before
 
     onto_file = run_command("book --out a.txt b.txt")
@@ -270,7 +253,7 @@ test "a folder that isn't empty is refused, and left as it was" with scenarios {
 }
 
 test "a file that's too large for a page is refused by name" with scenarios {
-  with_files(() => {
+  with_tool(() => {
     write_file("long.txt", "1" + " o".repeat(48) + "\n")
     expect_refused(
       "--easy 1 --seed 1 a.txt long.txt",
@@ -285,7 +268,7 @@ test "the tallest puzzle fits under a title with a family or Scotland's flag" wi
   scotland = "🏴\u{e0067}\u{e0062}\u{e0073}\u{e0063}\u{e0074}\u{e007f}"
   (paper, rows, title) =
     each(("letter", 20, "Family Puzzles {family}"), ("a4", 21, "חידות Frog {scotland}!"))
-  with_files(() => {
+  with_tool(() => {
     write_file("tall.txt", "1\n" + "o\n".repeat(rows - 1))
     expect run_book("--paper {paper} --title \"{title}\" tall.txt").stdout
       == "Puzzle 1: {rows} pads\n 1\n" + " o\n".repeat(rows - 1)
@@ -293,7 +276,7 @@ test "the tallest puzzle fits under a title with a family or Scotland's flag" wi
 }
 
 test "an option that's out of range is refused" with scenarios {
-  with_files(() => {
+  with_tool(() => {
     options = each(
       "--out b --per-page 3",
       "--out b --per-page 0",
@@ -308,7 +291,7 @@ test "an option that's out of range is refused" with scenarios {
 
 test "of two books that are made at once in a folder, one is whole and the other is refused"
     with scenarios {
-  with_files(
+  with_tool(
     () => scenarios.check_concurrent(
       "book --out b a.txt",
       "book --out b b.txt mine.txt --per-page 1",
@@ -317,7 +300,7 @@ test "of two books that are made at once in a folder, one is whole and the other
 }
 
 test "if the disk fails part of the way, nothing is printed and no page is left" with scenarios {
-  with_files(() => {
+  with_tool(() => {
     scenarios.set_disk_fault(:error_after(each(0..6)), checks_next_run: false)
     result = run_command("book --out b a.txt")
     scenarios.set_disk_fault(:ok)
@@ -337,7 +320,7 @@ const example_listing = """
   """
 
 test "the example comes first, and isn't numbered or counted" with scenarios {
-  with_files(() => {
+  with_tool(() => {
     result = run_book("--example --easy 2 --seed 1")
     expect result.stderr == "seed 1: 2 puzzles, 2 pages\n"
     expect book_reader.expect_book_of(result.stdout, saved_pages("b")) == [2, 2]
@@ -349,7 +332,7 @@ test "the example comes first, and isn't numbered or counted" with scenarios {
 
 test "the seed and the effort don't choose the example, and --per-page leaves it out"
     with scenarios {
-  with_files(() => {
+  with_tool(() => {
     result =
       run_book("--easy 1 --medium 2 --seed 7 --example --paper letter --per-page 1 --effort 2")
     expect result.stderr == "seed 7: 3 puzzles, 4 pages\n"
@@ -382,7 +365,7 @@ test "the seed and the effort don't choose the example, and --per-page leaves it
 }
 
 test "a file that doesn't fit below the example begins on page 2" with scenarios {
-  with_files(() => {
+  with_tool(() => {
     water = " .".repeat(14)
     tall = "1{water} o\n" + ".{water} .\n".repeat(19) + ".{water} o\n"
     write_file("tall.txt", tall)
@@ -393,7 +376,7 @@ test "a file that doesn't fit below the example begins on page 2" with scenarios
 }
 
 test "the example is medium seed 40, which only a book without it may have" with scenarios {
-  with_files(() => {
+  with_tool(() => {
     grid = run_command("make --level medium --seed 40").stdout
     expect grid == notation.puzzle_text(example.solved().puzzle)
     expect run_book("--medium 1 --seed 40").stdout == "Puzzle 1: 16 pads, medium, seed 40\n{grid}"
@@ -403,7 +386,7 @@ test "the example is medium seed 40, which only a book without it may have" with
 }
 
 test "a level goes on past the example's seed" with scenarios {
-  with_files(() => {
+  with_tool(() => {
     expect run_book("--example --medium 2 --seed 39").stdout == example_listing + """
       Puzzle 1: 16 pads, medium, seed 39
        .  o  o  .  .
@@ -425,7 +408,7 @@ test "a level goes on past the example's seed" with scenarios {
 }
 
 test "a file that repeats the example is refused, but only in a book that shows it" with scenarios {
-  with_files(() => {
+  with_tool(() => {
     write_file(
       "same.txt",
       each(
@@ -444,7 +427,7 @@ test "a file that repeats the example is refused, but only in a book that shows 
 }
 
 test "a refused book doesn't print its example" with scenarios {
-  with_files(() => {
+  with_tool(() => {
     expect_refused(
       "--example --seed 1",
       2,
@@ -456,7 +439,7 @@ test "a refused book doesn't print its example" with scenarios {
 }
 
 test "without --example, a book has none" with scenarios {
-  with_files(() => {
+  with_tool(() => {
     expect run_book("--medium 1 --seed 2").stdout == """
       Puzzle 1: 16 pads, medium, seed 2
        .  o  o  o  .
@@ -473,7 +456,7 @@ test "without --example, a book has none" with scenarios {
 }
 
 test "only book takes --example, and its help says so" with scenarios {
-  with_files(() => {
+  with_tool(() => {
     result = run_command("{each("make --seed 1", "fit a.txt", "solve a.txt")} --example")
     expect result.exit_code == 2 and result.stdout == "" and result.stderr.contains("--example")
     expect run_command("book --help").stdout.contains("--example")

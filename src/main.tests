@@ -7,8 +7,17 @@ import ./puzzle { Puzzle }
 import ./reader
 import ./samples
 
+const own_files: [(Str, [u8])] = [
+  ("square.txt", "1 2\no o\n"),
+  ("mine.txt", ". 1 . o o\no o . o .\n. 5 . . o\n. o . o .\n"),
+  ("a.txt", "1 o o\n. . o\n"),
+  ("b.txt", "o o o\n. . 1\n"),             // a.txt's pads, with another start
+  ("turned.txt", "o o\n. .\n. o\n. 1\n"),  // a.txt, turned and spread out
+  ("two.txt", "1 o\no o\n"),               // This has two orders.
+]
+
 fn with_tool(scene: fn()) {
-  scenarios.run(main, autostart: false, files: [("square.txt", "1 2\no o\n")], scene)
+  scenarios.run(main, autostart: false, files: own_files, scene)
 }
 
 fn refusal(exit_code: u8, message: Str) -> CommandResult {
