@@ -22,7 +22,7 @@ import ./puzzle { Puzzle }
 import ./rules
 import ./verdict { Budget, Solved }
 
-part book_command
+part make_command, fit_command, book_command
 
 // Makes pencil puzzles in which a frog clears a pond of lily pads, and never turns back.
 data Options {
@@ -126,84 +126,6 @@ fn fresh_seed() -> u64 { u64(Random.below(1_000_000_000)) }
 fn advice(level: Level, what_to_change: Str) -> Text {
   easier = if level is :easy { "" } else { "an easier --level, " }
   "Try {easier}another {what_to_change} or a higher --effort"
-}
-
-spec fn is_as_asked(solved: Solved, options: Make) -> Bool {
-  cells = solved.puzzle.pond.cells
-  contest.suits(solved, options.level)
-    and cells.size == (if options.pads is some(pads) { Int(pads) } else { options.level.pads })
-    and (if options.width is some(width) {
-      every cell in cells { 0 <= cell.x < width }
-    })
-    and (if options.height is some(height) {
-      every cell in cells { 0 <= cell.y < height }
-    })
-}
-
-fn make(options: Make, effort: Int) -> Sheet {
-  claim if succeeds { is_as_asked(result.solved, options) }
-
-  // When it says that no such puzzle exists, that's true.
-  claim if fails Failure(:no_puzzle(_)) {
-    every solved: Solved { not is_as_asked(solved, options) }
-  }
-
-  // It doesn't advise more effort where there are too few pads or lines for a crossing.
-  claim if fails Failure(:gave_up(_)) and options.level is not :easy {
-    (if options.pads is some(pads) { pads >= 5 }) and options.width != 1 and options.height != 1
-  }
-
-  pads: Int = options.pads else options.level.pads
-  (width, height) = builder.pond_size(pads, options.width, options.height)
-  room = "a pond of {width} by {height}"
-  if pads.ceil_div(width) > height { fail Failure.bad_input("{pads} pads don't fit in {room}") }
-
-  request = Request { level: options.level, pads, width: options.width, height: options.height }
-  if obstacle.find(request) is some(found) {
-    reason = match found {
-      :too_few_pads => "it takes {obstacle.fewest_pads_to_cross} pads for the frog to cross a sunken one. Try --level easy"
-      :single_line =>
-        "in a single row or column, the frog can't cross a sunken pad. Try --level easy"
-      :full_pond => "{pads} pads fill {room}, and no route there crosses sunken pads often enough. Try an easier --level"
-    }
-
-    fail Failure.no_puzzle("no such {options.level.name} puzzle exists: {reason}")
-  }
-
-  seed = options.seed else fresh_seed()
-  made = builder.make(Plan { level: options.level, pads, width, height }, seed, effort)
-    else fail Failure.gave_up(
-      "found no {options.level.name} route of {pads.with_noun("pad", "pads")} in {room}. {advice(options.level, "size")}"
-    )
-
-  present(made, "{options.level.name}, seed {seed}")
-}
-
-fn fit(text: Str, options: Fit, effort: Int) -> Sheet {
-  claim if succeeds {
-    contest.suits(result.solved, options.level)
-      and fitter.has_shape(result.solved, drawing.parse_shape(text))
-  }
-
-  shape = drawing.parse_shape(text) catch drawing.Mistake(mistake) {
-    fail Failure.bad_input(mistake.message())
-  }
-
-  level = options.level
-  seed = options.seed else fresh_seed()
-  match fitter.fit(shape, level, seed, effort) {
-    :fitted(made) => present(made, "{level.name}, seed {seed}")
-    :in_pieces => fail Failure.no_puzzle("the drawing is in pieces that share no row or column")
-    :no_route if shape.start is not none =>
-      fail Failure.no_puzzle("no route from S visits every pad")
-    :no_route => fail Failure.no_puzzle("no route visits every pad of this drawing")
-    :too_few_crossings => fail Failure.no_puzzle(
-      "no route of this drawing crosses sunken pads often enough to be {level.name}. Try an easier --level"
-    )
-    :gave_up => fail Failure.gave_up(
-      "found no {level.name} route for this drawing. {advice(level, "drawing")}"
-    )
-  }
 }
 
 // Only the puzzle goes to standard output, so that `solve` can read it back.

@@ -2,8 +2,6 @@
 import server/scenarios { CommandResult, read_file, run_command, write_file }
 import ./key_reader
 import ./model
-import ./pond { Cell, Pond }
-import ./puzzle { Puzzle }
 import ./reader
 import ./samples
 
@@ -165,150 +163,6 @@ fn expect_sound(printed: Str) -> Int {
   model.crossings(puzzle.pond.cells, order)
 }
 
-test "make prints a sound puzzle, with the level's pads and crossings" with scenarios {
-  (level, pads, crossings) = each(("easy", 10, 0), ("medium", 16, 3), ("hard", 24, 5))
-  with_tool(() => {
-    result = run_command("make --level {level} --seed 7")
-    expect result.exit_code == 0 and result.stderr.starts_with("{level}, seed 7: {pads} pads, ")
-    expect result.stdout.words().filter(word => word != ".").size == pads
-    expect expect_sound(result.stdout) >= crossings
-  })
-}
-
-test "a crowded pond reveals only the numbers that it needs" with scenarios {
-  with_tool(() => {
-    result = run_command("make --pads 12 --width 4 --height 3 --seed 1")
-    expect result.stdout.lines().size == 3 and not result.stdout.contains(".")
-    expect expect_sound(result.stdout) >= 2
-  })
-}
-
-test "make finds a puzzle within the sides that are given" with scenarios {
-  (options, pads, columns, rows) = each(
-    ("--pads 1", 1, 1, 1),
-    ("--pads 7 --width 1", 7, 1, 7),
-    ("--pads 7 --width 2", 7, 2, 7),
-    ("--pads 7 --height 2", 7, 7, 2),
-    ("--pads 9 --width 5 --height 2", 9, 5, 2),
-    ("--pads 3 --width 4294967295 --height 4294967295", 3, 3, 3),
-  )
-
-  with_tool(() => {
-    result = run_command("make -l easy -s 1 {options}")
-    view = reader.view_of_text(result.stdout)
-    expect view.size == pads and view.all((cell, _) => cell.x < columns and cell.y < rows)
-    _ = expect_sound(result.stdout)
-  })
-}
-
-test "a generous limit on one side doesn't stop make" with scenarios {
-  with_tool(() => {
-    result = run_command("make --pads 8 -s 1 {each("--width", "--height")} 80")
-    expect result.exit_code == 0
-    expect expect_sound(result.stdout) >= 2
-  })
-}
-
-test "make finds a puzzle in a pond where only some shapes have one" with scenarios {
-  with_tool(() => {
-    result = run_command("make --pads 8 --width 3 --height 3 -s 2")
-    expect result.exit_code == 0
-    expect expect_sound(result.stdout) >= 2
-  })
-}
-
-test "the seed that's reported makes the same puzzle again" with scenarios {
-  with_tool(() => {
-    first = run_command("make -l easy")
-    seed = first.stderr.trim_prefix("easy, seed ").cut(':').0
-    expect run_command("make -l easy -s {seed}") == first
-    expect run_command("make -l easy -s 1").stdout != run_command("make -l easy -s 2").stdout
-  })
-}
-
-test "make refuses what it can't build" with scenarios {
-  with_tool(() => {
-    expect run_command("make --width 3 --height 5")
-      == refusal(2, "16 pads don't fit in a pond of 3 by 5")
-    expect run_command("make --pads 0").exit_code == 2
-
-    // No shape has such a route, but there's room to spare, so make can't tell.
-    expect run_command("make --pads 6 --width 3 --height 3 -l expert") == refusal(
-      3,
-      "gave up: found no expert route of 6 pads in a pond of 3 by 3. Try an easier --level, another size or a higher --effort",
-    )
-  })
-}
-
-test "make says why no such puzzle exists, and saves no picture" with scenarios {
-  few = "it takes 5 pads for the frog to cross a sunken one. Try --level easy"
-  line = "in a single row or column, the frog can't cross a sunken pad. Try --level easy"
-  full = "and no route there crosses sunken pads often enough. Try an easier --level"
-  (options, level, reason) = each(
-    ("--pads 4 -l hard", "hard", few),
-    ("--pads 4 --width 2 --height 2", "medium", few),
-    ("--height 1", "medium", line),
-    ("--pads 7 --width 1 --height 7 -l expert", "expert", line),
-    ("--pads 9 --width 3 --height 3", "medium", "9 pads fill a pond of 3 by 3, {full}"),
-    ("--pads 6 --width 3 --height 2 -l expert", "expert", "6 pads fill a pond of 3 by 2, {full}"),
-  )
-
-  with_tool(() => {
-    // The answer comes before any route is built, so even the highest effort doesn't delay it.
-    expect run_command("make {options} -s 1 --effort 4294967295 -p p.svg -k k.svg")
-      == refusal(1, "no such {level} puzzle exists: {reason}")
-    expect read_file("p.svg") is none and read_file("k.svg") is none
-  })
-}
-
-test "make never gives up on a small full pond, and refuses it only if it has no puzzle"
-    with scenarios {
-  (level, width, height) = (each(Level.all), each(1..=4), each(1..=3))
-  cells = samples.full_rectangle(width, height)
-  has_one = any start in 0..cells.size {
-    model.all_orders(Puzzle { pond: Pond(cells), start })
-      .any(order => model.is_hard_enough(level, cells, order))
-  }
-
-  with_tool(() => {
-    result =
-      run_command("make -l {level.name} --pads {cells.size} --width {width} --height {height} -s 1")
-    expect result.exit_code == (if has_one { 0 } else { 1 })
-  })
-}
-
-test "five pads are enough for any level, if they fit" with scenarios {
-  with_tool(() => {
-    expect run_command("make --pads 5 -l expert -s 1").stdout == "o o .\no 1 o\n"
-    expect run_command("make --pads 4 --width 1 --height 3 -l hard -s 1")
-      == refusal(2, "4 pads don't fit in a pond of 1 by 3")
-  })
-}
-
-test "fit prints a sound puzzle of the shape, from the marked start" with scenarios {
-  with_tool(() => {
-    result = run_command("fit - --seed 1", input: ".##\nS##\n.#.\n")
-    expect result.stdout == ". o o\n1 o o\n. o .\n"
-    expect result.stderr
-      == "medium, seed 1: 6 pads, 0 numbers revealed, 1 fork, 1 jump across sunken pads\n"
-  })
-}
-
-test "fit takes an untidy drawing at each level that its shape can reach" with scenarios {
-  untidy = "\r\n  #####\r\n  o.o ##\r\n  S###\r\n  ###...\r\n"
-  with_tool(() => {
-    expect run_command("fit - --level hard --seed 5", input: untidy) == CommandResult {
-      stdout: " o  o  o  o  o  .\n o  .  o  .  o  o\n 1  o  o  o  .  .\n o  o  o  .  .  .\n",
-      stderr: "hard, seed 5: 16 pads, 0 numbers revealed, 8 forks, 3 jumps across sunken pads\n",
-    }
-
-    expect run_command("fit - --level expert --seed 5", input: untidy) == refusal(
-      1,
-      "no route of this drawing crosses sunken pads often enough to be expert. Try an easier --level",
-    )
-  })
-}
-
 test "the summary counts the doubtful numbers, and warns only if there are some" with scenarios {
   (jumps, warning) = each(
     (100, "1 number revealed, 1 fork, 0 jumps across sunken pads\n"),
@@ -327,89 +181,6 @@ test "the summary counts the doubtful numbers, and warns only if there are some"
     autostart: false,
     () => { expect run_command("").stderr == "square: 4 pads, {warning}" },
   )
-}
-
-// The ways in which people may draw one and the same shape.
-data Hand { left: Margin, top: Margin, has_crlf: Bool, has_bom: Bool, symbols: u32 }
-type Margin = Int where 0 <= it <= 2
-
-fn Hand.draw(self, cells: [Cell], start: Cell?) -> Text {
-  var lines = List<Text>.filled(@top, "")
-  for y in 0..4 {
-    var line = " ".repeat(@left)
-    for x in 0..4 {
-      cell = Cell { x, y }
-      choice = Int(@symbols >> (4 * y + x)) % 2
-      symbols = if cell == start { "SS" } else if cells.has(cell) { "#o" } else { ". " }
-      line.push(symbols[choice])
-    }
-
-    lines.push(line.trim_end())
-  }
-
-  (if @has_bom { "\u{feff}" } else { "" }) + lines.join(if @has_crlf { "\r\n" } else { "\n" })
-}
-
-test "however a shape is drawn, fit prints exactly its pads, or it has no route" (
-  bits: u16,
-  marked: u8?,
-  hand: Hand,
-  seed: u64,
-) with scenarios {
-  // With eleven pads at most, the model is quick.
-  sketch = """
-    .??.
-    ?##.
-    ????
-    .??.
-    """
-
-  cells = samples.shape(sketch, bits)
-  start = marked.map(pick => cells[pick % cells.size])
-  has_route = cells.any(
-    first => (start else first) == first
-      and not model.all_orders(Puzzle {
-        pond: Pond(cells),
-        start: cells.find(first) else panic("it's one of them"),
-      }).is_empty()
-  )
-
-  left = cells.map(cell => cell.x).min() else panic("no pads")
-  top = cells[0].y
-  with_tool(() => {
-    result = run_command("fit - -l easy -s {seed}", input: hand.draw(cells, start))
-    if not has_route {
-      expect result.exit_code == 1 and result.stdout == ""
-      return
-    }
-
-    view = reader.view_of_text(result.stdout)
-    expect result.exit_code == 0
-    expect view.keys().map(cell => Cell { x: left + cell.x, y: top + cell.y }) == cells
-    if start is some(cell) { expect view[Cell { x: cell.x - left, y: cell.y - top }] == 1 }
-    _ = expect_sound(result.stdout)
-  })
-}
-
-test "fit says why a drawing can't be used" with scenarios {
-  with_tool(() => {
-    expect run_command("fit -", input: "") == refusal(2, "the drawing has no pads")
-    expect run_command("fit -", input: "S#S") == refusal(2, "only one pad can be the start")
-    expect run_command("fit -", input: "##\n#x") == refusal(
-      2,
-      "line 2, column 2: draw a pad as # or o, the start as S, and water as . or a space",
-    )
-    expect run_command("fit -", input: "#.\n.#")
-      == refusal(1, "the drawing is in pieces that share no row or column")
-    expect run_command("fit -", input: "#S#") == refusal(1, "no route from S visits every pad")
-    expect run_command("fit -", input: ".#.\n###\n.#.")
-      == refusal(1, "no route visits every pad of this drawing")
-    expect run_command("fit - -l hard", input: "###") == refusal(
-      1,
-      "no route of this drawing crosses sunken pads often enough to be hard. Try an easier --level",
-    )
-    expect run_command("fit - -l easy", input: "S##").stdout == "1 o o\n"
-  })
 }
 
 test "the saved picture shows the puzzle that was printed" with scenarios {
