@@ -22,7 +22,7 @@ import ./puzzle { Puzzle }
 import ./rules
 import ./verdict { Budget, Solved }
 
-part make_command, fit_command, book_command
+part make_command, fit_command, solve_command, book_command
 
 // Makes pencil puzzles in which a frog clears a pond of lily pads, and never turns back.
 data Options {
@@ -86,9 +86,6 @@ type Failure = no_puzzle(Text) | bad_input(Text) | gave_up(Text)
 // What the pictures show.
 data Sheet { solved: Solved, caption: Text }
 
-// This takes a few seconds.
-const jumps_to_solve = 50_000_000
-
 fn refuse_to_overwrite(input: io.Stat?, output: cli.File?, option: Str) {
   if input is some(original)
       and output is some(file)
@@ -147,56 +144,6 @@ fn present(made: Trimmed, caption: Str) -> Sheet {
 
 fn doubt(count: Int) -> Text {
   "{count} of the numbers may not be needed. A higher --effort may tell."
-}
-
-fn parse(text: Str) -> Puzzle {
-  notation.parse_puzzle(text) catch notation.Mistake(mistake) {
-    fail Failure.bad_input(mistake.message())
-  }
-}
-
-const no_order = "no order works"
-const too_many_orders = "there are too many orders to search. Try a higher --effort"
-
-// Whether it only says that no order works if that's true, and doesn't give up on a pond in pieces.
-spec fn Failure.is_fair_to(self, puzzle: Puzzle) -> Bool {
-  match self {
-    :no_puzzle(message) => message != no_order
-      or every order: List<Pad> { not rules.solves(puzzle, order) }
-    :gave_up(_) => not pieces.is_split(puzzle.pond.cells)
-    :bad_input(_) => true
-  }
-}
-
-fn solve(text: Str, effort: Int) -> Sheet {
-  // Rows that are uneven or run together get no answer, either printed or drawn.
-  claim before io.write_stdout(_) {
-    notation.are_even(text.lines()) and notation.has_rows_apart(text)
-  }
-
-  claim if succeeds {
-    notation.are_even(text.lines()) and notation.has_rows_apart(text)
-  }
-
-  claim if fails Failure(failure) and failure is not :bad_input(_) {
-    failure.is_fair_to(parse(text))
-  }
-
-  puzzle = parse(text)
-  var budget = Budget(effort * jumps_to_solve)
-  match verdict.judge_any_pond(puzzle, edit budget) {
-    :one(solved) => {
-      io.write_stdout(notation.order_text(puzzle.pond, solved.order))
-      Sheet { solved, caption: solved.order.size.with_noun("pad", "pads") }
-    }
-    :several(first, second) => {
-      grids = [first, second].map(order => notation.order_text(puzzle.pond, order))
-      io.write_stdout(grids.join("\n"))
-      fail Failure.no_puzzle("more than one order works, and these are two of them")
-    }
-    :impossible => fail Failure.no_puzzle(no_order)
-    :undecided => fail Failure.gave_up(too_many_orders)
-  }
 }
 
 fn save(path: Path, svg: Str) { io.save_or_print(path, add => add(svg)) }
