@@ -1,4 +1,3 @@
-// These tests run the real main on a simulated machine.
 import server/scenarios { CommandResult, read_file, run_command, write_file }
 import ./book_reader
 import ./samples
