@@ -18,27 +18,14 @@ fn Failure.in_file(self, name: Str) -> Failure {
   }
 }
 
-// Fails as `solve` does, but prints nothing.
-fn solve_quietly(text: Str, effort: Int) -> Solved {
-  claim if succeeds { notation.has_rows_apart(text) }
-  claim if fails Failure(failure) and failure is not :bad_input(_) {
-    failure.is_fair_to(parse(text))
-  }
-
-  var budget = Budget(effort * jumps_to_solve)
-  match verdict.judge_any_pond(parse(text), edit budget) {
-    :one(solved) => solved
-    :several(_, _) => fail Failure.no_puzzle("more than one order works")
-    :impossible => fail Failure.no_puzzle(no_order)
-    :undecided => fail Failure.gave_up(too_many_orders)
-  }
-}
-
 fn read_own_puzzles(files: [cli.FileOrDash], shown: Solved?, options: Options) -> Collection {
   var entries = List<Entry>()
   for file in files {
     text = read_input(file, options)
-    solved = solve_quietly(text, options.effort) catch failure { fail failure.in_file(file.text()) }
+    solved = solving.solve_text(text, options.effort) catch reason {
+      fail failure_for(reason).in_file(file.text())
+    }
+
     if solved.puzzle.shows_its_answer() {
       fail Failure.no_puzzle("{file.text()}: every pad has its number, so nothing is left to solve")
     }

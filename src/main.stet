@@ -16,11 +16,8 @@ import ./notation
 import ./obstacle { Request }
 import ./pages { Pages }
 import ./picture
-import ./pieces
-import ./pond { Pad }
-import ./puzzle { Puzzle }
-import ./rules
-import ./verdict { Budget, Solved }
+import ./solving { Unsolved }
+import ./verdict { Solved }
 
 part options, files, make_command, fit_command, solve_command, book_command
 

@@ -2,6 +2,7 @@
 import server/scenarios { CommandResult, run_command }
 import ./model
 import ./samples
+import ./verdict { Budget }
 
 const own_files: [(Str, [u8])] = [
   ("square.txt", "1 2\no o\n"),

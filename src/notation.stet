@@ -26,7 +26,7 @@ pub fn Mistake.message(self) -> Text {
 spec fn cells_in(line: Str) -> Int { line.words().count() }
 
 // Whether all the lines that have any cells have the same number of them.
-pub spec fn are_even(lines: [Str]) -> Bool {
+spec fn are_even(lines: [Str]) -> Bool {
   every one in lines {
     every other in lines {
       cells_in(one) == 0 or cells_in(other) == 0 or cells_in(one) == cells_in(other)
@@ -35,7 +35,7 @@ pub spec fn are_even(lines: [Str]) -> Bool {
 }
 
 // Whether nothing that could end a row stands between two things that can be seen.
-pub spec fn is_one_row(line: [u8]) -> Bool {
+spec fn is_one_row(line: [u8]) -> Bool {
   every at in 0..line.size {
     if line[at] is '\n' | '\r' | '\u{c}' {
       (every earlier in 0..at { line[earlier].is_space() })
@@ -44,13 +44,13 @@ pub spec fn is_one_row(line: [u8]) -> Bool {
   }
 }
 
-// Whether reading each line as a row joins none of the user's rows.
-pub spec fn has_rows_apart(text: Str) -> Bool {
-  every line in text.lines() { is_one_row(line) }
+// Whether the rows are even, and reading each line as a row joins none of the user's rows.
+pub spec fn has_sound_rows(text: Str) -> Bool {
+  are_even(text.lines()) and every line in text.lines() { is_one_row(line) }
 }
 
 pub fn parse_puzzle(text: Str) -> Puzzle {
-  claim if succeeds { are_even(text.lines()) and has_rows_apart(text) }
+  claim if succeeds { has_sound_rows(text) }
   claim if fails Mistake(:uneven_row(_, _, _)) { not are_even(text.lines()) }
 
   lines = text.lines()

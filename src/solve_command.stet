@@ -1,55 +1,34 @@
 // The command `solve`.
 part of main
 
-// This takes a few seconds.
-const jumps_to_solve = 50_000_000
+// `book` reports its files in the same words.
+fn failure_for(reason: Unsolved) -> Failure {
+  claim (result is :gave_up(_)) == (reason is :too_many_orders)
 
-fn parse(text: Str) -> Puzzle {
-  notation.parse_puzzle(text) catch notation.Mistake(mistake) {
-    fail Failure.bad_input(mistake.message())
+  match reason {
+    :unreadable(mistake) => :bad_input(mistake.message())
+    :several_orders(_, _, _) => :no_puzzle("more than one order works")
+    :no_order => :no_puzzle("no order works")
+    :too_many_orders => :gave_up("there are too many orders to search. Try a higher --effort")
   }
 }
 
-const no_order = "no order works"
-const too_many_orders = "there are too many orders to search. Try a higher --effort"
-
-// Whether it only says that no order works if that's true, and doesn't give up on a pond in pieces.
-spec fn Failure.is_fair_to(self, puzzle: Puzzle) -> Bool {
-  match self {
-    :no_puzzle(message) => message != no_order
-      or every order: List<Pad> { not rules.solves(puzzle, order) }
-    :gave_up(_) => not pieces.is_split(puzzle.pond.cells)
-    :bad_input(_) => true
-  }
+// However it's worded, no other reason can be taken for this one.
+claim every reason: Unsolved {
+  if failure_for(reason) == failure_for(:no_order) { reason is :no_order }
 }
 
 fn solve(text: Str, effort: Int) -> Sheet {
   // Rows that are uneven or run together get no answer, either printed or drawn.
-  claim before io.write_stdout(_) {
-    notation.are_even(text.lines()) and notation.has_rows_apart(text)
+  claim before io.write_stdout(_) { notation.has_sound_rows(text) }
+  claim if succeeds { notation.has_sound_rows(text) }
+
+  solved = solving.solve_text(text, effort) catch reason {
+    :several_orders(pond, first, second) = reason else fail failure_for(reason)
+    io.write_stdout([first, second].map(order => notation.order_text(pond, order)).join("\n"))
+    fail Failure.no_puzzle("more than one order works, and these are two of them")
   }
 
-  claim if succeeds {
-    notation.are_even(text.lines()) and notation.has_rows_apart(text)
-  }
-
-  claim if fails Failure(failure) and failure is not :bad_input(_) {
-    failure.is_fair_to(parse(text))
-  }
-
-  puzzle = parse(text)
-  var budget = Budget(effort * jumps_to_solve)
-  match verdict.judge_any_pond(puzzle, edit budget) {
-    :one(solved) => {
-      io.write_stdout(notation.order_text(puzzle.pond, solved.order))
-      Sheet { solved, caption: solved.order.size.with_noun("pad", "pads") }
-    }
-    :several(first, second) => {
-      grids = [first, second].map(order => notation.order_text(puzzle.pond, order))
-      io.write_stdout(grids.join("\n"))
-      fail Failure.no_puzzle("more than one order works, and these are two of them")
-    }
-    :impossible => fail Failure.no_puzzle(no_order)
-    :undecided => fail Failure.gave_up(too_many_orders)
-  }
+  io.write_stdout(notation.order_text(solved.puzzle.pond, solved.order))
+  Sheet { solved, caption: solved.order.size.with_noun("pad", "pads") }
 }
