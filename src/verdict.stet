@@ -60,12 +60,12 @@ pub fn judge(take puzzle: Puzzle, edit budget: Budget) -> Verdict {
 }
 
 // For a pond that may be in pieces. One that's known to have a route doesn't need this check.
-pub fn judge_any_pond(take puzzle: Puzzle, edit budget: Budget) -> Verdict {
+pub fn judge_any_pond(puzzle: Puzzle, edit budget: Budget) -> Verdict {
   claim if result is :impossible {
-    every order: List<Pad> { not solves(old puzzle, order) }
+    every order: List<Pad> { not solves(puzzle, order) }
   }
 
-  claim if pieces.is_split((old puzzle).pond.cells) {
+  claim if pieces.is_split(puzzle.pond.cells) {
     result is :impossible and budget.spent == old budget.spent
   }
 
