@@ -49,75 +49,95 @@ pub spec fn has_sound_rows(text: Str) -> Bool {
   are_even(text.lines()) and every line in text.lines() { is_one_row(line) }
 }
 
+spec fn is_row_of(line: Str, cell_count: Int) -> Bool {
+  is_one_row(line) and (cells_in(line) == 0 or cells_in(line) == cell_count)
+}
+
+// Of several mistakes, this reports the first that it comes to, so the order of its checks matters.
 pub fn parse_puzzle(text: Str) -> Puzzle {
   claim if succeeds { has_sound_rows(text) }
   claim if fails Mistake(:uneven_row(_, _, _)) { not are_even(text.lines()) }
 
   lines = text.lines()
-  refuse_uneven_rows(lines)
-
-  var cells = List<Cell>(), pads_by_number = Map<Int, Pad>()
+  var cells = List<Cell>(), labels = List<Label>(), expected = 0
   for y, line in lines {
-    invariant lines[..y].all(earlier => has_only_cells(earlier))
+    invariant every done in 0..y { is_row_of(lines[done], expected) }
+    invariant expected == 0 or any done in 0..y { cells_in(lines[done]) == expected }
 
-    words = first_row(line).words().list()
-    for x, word in words {
-      invariant words[..x].all(earlier => is_cell(earlier))
-
-      if word == "." { continue }
-      if word != "o" {
-        number = word.to_int() else fail Mistake.unknown_word(y + 1)
-        if pads_by_number.has(number) { fail Mistake.repeated_number(number) }
-        pads_by_number[number] = cells.size
-      }
-
-      cells.push(Cell { x, y })
+    row = read_row(line, y + 1)
+    for x, word in row.words {
+      if word is :number(number) { labels.push(Label { number, pad: cells.size }) }
+      if word is not :water { cells.push(Cell { x, y }) }
     }
 
-    if has_several_rows(line) { fail Mistake.joined_rows(y + 1) }
-  }
+    // Something that isn't a cell may spoil the count, so its line is never called uneven.
+    if row.stray is some(mistake) {
+      refuse_repeats(labels)
+      fail mistake
+    }
 
-  var clues = List<Clue>()
-  for number, pad in pads_by_number {
-    if not (1 <= number <= cells.size) { fail Mistake.number_out_of_range(number, cells.size) }
-    if number > 1 { clues.push(Clue { step: number - 1, pad }) }
-  }
-
-  start = pads_by_number.get(1) else fail Mistake.no_start
-  Puzzle { pond: Pond(pond.moved_to_corner(cells)), start, clues }
-}
-
-// Stops at anything that isn't a cell, since that's the mistake to report, and may spoil the count.
-fn refuse_uneven_rows(lines: [Str]) {
-  claim if succeeds and lines.all(line => has_only_cells(line)) { are_even(lines) }
-  claim if fails { not are_even(lines) }
-
-  var expected = 0
-  for y, line in lines {
-    if not has_only_cells(line) { return }
-    count = line.words().count()
+    count = row.words.size
     if expected == 0 { expected = count }
     if count != 0 and count != expected { fail Mistake.uneven_row(y + 1, count, expected) }
   }
+
+  refuse_repeats(labels)
+  refuse_out_of_range(labels, cells.size)
+  start = labels.first_where(label => label.number == 1) else fail Mistake.no_start
+  clues = labels
+    .filter(label => label.number > 1)
+    .map(label => Clue { step: label.number - 1, pad: label.pad })
+  Puzzle { pond: Pond(pond.moved_to_corner(cells)), start: start.pad, clues }
 }
 
-fn has_only_cells(line: Str) -> Bool {
-  not has_several_rows(line) and line.words().list().all(word => is_cell(word))
-}
+type Word = water | pad | number(Int)
 
-fn is_cell(word: Str) -> Bool { word is "." | "o" or word.to_int() is not none }
+// A line's cells, as far as the first thing that isn't one. `stray` says what that was.
+data Row { words: List<Word>, stray: Mistake? }
 
-// `words` takes a carriage return or a form feed for a space.
+// Between two cells, any of these is a stray, though `words` would take it for a space.
 const row_ends = ascii_set("\n\r\u{c}")
 
-fn has_several_rows(line: Str) -> Bool {
-  claim result == not is_one_row(line)
+fn read_row(line: Str, line_number: Int) -> Row {
+  claim if result.stray is none { is_one_row(line) and result.words.size == cells_in(line) }
+  claim result.stray is none | some(:unknown_word(_) | :joined_rows(_))
 
-  line.trim().find_in(row_ends) is not none
+  row_end = line.trim().find_in(row_ends)
+  first_row = if row_end is some(at) { line.trim()[..at] } else { line }
+  var words = List<Word>()
+  for text in first_row.words() {
+    word = read_word(text) else return Row { words, stray: :unknown_word(line_number) }
+    words.push(word)
+  }
+
+  Row { words, stray: if row_end is none { none } else { :joined_rows(line_number) } }
 }
 
-fn first_row(line: Str) -> Str {
-  if has_several_rows(line) { line.trim().split_in(row_ends)[0] } else { line }
+fn read_word(text: Str) -> Word? {
+  match text {
+    "." => :water
+    "o" => :pad
+    else => :number(try text.to_int())
+  }
+}
+
+// A number as it was typed, which may be out of range or on another pad too.
+data Label { number: Int, pad: Pad }
+
+fn refuse_repeats(labels: [Label]) {
+  var seen = Set<Int>()
+  for label in labels {
+    if seen.has(label.number) { fail Mistake.repeated_number(label.number) }
+    seen.add(label.number)
+  }
+}
+
+fn refuse_out_of_range(labels: [Label], pad_count: Int) {
+  for label in labels {
+    if not (1 <= label.number <= pad_count) {
+      fail Mistake.number_out_of_range(label.number, pad_count)
+    }
+  }
 }
 
 pub fn puzzle_text(puzzle: Puzzle) -> Text { grid_text(puzzle.pond, puzzle.numbers()) }

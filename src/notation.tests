@@ -32,6 +32,11 @@ test "an uneven row is reported before any mistake but an unknown word on or abo
   expect parse_puzzle("1 1\nx o") fails Mistake.repeated_number(1)
 }
 
+test "a repeated number is reported before one that's out of range, and that before no start" {
+  expect parse_puzzle("9 3 2\n2 3 o") fails Mistake.repeated_number(2)
+  expect parse_puzzle("9 8\no o") fails Mistake.number_out_of_range(9, 4)
+}
+
 test "a row that ends inside a line is reported where an unknown word would be" {
   end = each("\r", " \u{c} ")
   expect parse_puzzle("\r\r\n\u{c}\n1 o\no{end}o o") fails Mistake.joined_rows(4)
