@@ -37,8 +37,8 @@ fn read_own_puzzles(files: [cli.FileOrDash], shown: Solved?, options: Options) -
   for at, entry in entries {
     own.add(entry) catch repeat {
       original: Text = match repeat {
-        Repeat { earlier } => files[earlier].text()
-        RepeatsExample { .. } => "the example, which would give its answer away"
+        :of_entry(earlier) => files[earlier].text()
+        :of_example => "the example, which would give its answer away"
       }
 
       fail Failure.no_puzzle("{files[at].text()} repeats {original}")

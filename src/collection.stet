@@ -22,10 +22,8 @@ pub fn Entry.heading(self, number: Int) -> Text {
   }
 }
 
-// A new puzzle repeats the entry at this position.
-pub data Repeat { earlier: Size }
-
-pub data RepeatsExample {}
+// What a new puzzle repeats.
+pub type Repeat = of_example | of_entry(at: Size)
 
 // Whether there's an example, and showing it solved would give this puzzle's answer away.
 pub spec fn gives_away(example: Solved?, puzzle: Puzzle) -> Bool {
@@ -35,13 +33,16 @@ pub spec fn gives_away(example: Solved?, puzzle: Puzzle) -> Bool {
 // `most_skips` seeds in a row were skipped, beginning with this one.
 pub data OutOfSeeds { first_skipped: u64 }
 
-// The entries are in the order that they were added. The example isn't one of them.
+// The entries are in the order that they were added. The example isn't one of them, but comes
+// before them in the catalog.
 pub type Collection {
   pub readonly example: Solved?,
   pub readonly entries: List<Entry> = [],
-  catalog: Catalog = Catalog(),
+  catalog: Catalog,
 }
-  claim @catalog.puzzles == @entries.map(entry => entry.solved.puzzle)
+  claim @catalog.puzzles
+    == (if @example is some(shown) { [shown.puzzle] } else { [] })
+      + @entries.map(entry => entry.solved.puzzle)
   claim every later in 0..@entries.size {
     every earlier in 0..later {
       not repeats(@entries[later].solved.puzzle, @entries[earlier].solved.puzzle)
@@ -50,21 +51,25 @@ pub type Collection {
 
   claim every entry in @entries { not gives_away(@example, entry.solved.puzzle) }
 
-pub fn Collection.new(take example: Solved? = none) -> Collection { Collection { example } }
+pub fn Collection.new(take example: Solved? = none) -> Collection {
+  var catalog = Catalog()
+  if example is some(shown) { catalog.add(shown.puzzle) }
+  Collection { example, catalog }
+}
 
 pub fn Collection.add(edit self, take entry: Entry) {
   claim @entries == if succeeds { old @entries + [old entry] } else { old @entries }
-  claim if fails Repeat { earlier } {
-    earlier < @entries.size and repeats((old entry).solved.puzzle, @entries[earlier].solved.puzzle)
+  claim if fails Repeat(:of_example) { gives_away(@example, (old entry).solved.puzzle) }
+  claim if fails Repeat(:of_entry(at)) {
+    at < @entries.size and repeats((old entry).solved.puzzle, @entries[at].solved.puzzle)
   }
 
-  claim if fails RepeatsExample { .. } { gives_away(@example, (old entry).solved.puzzle) }
-
-  if @example is some(shown) and likeness.is_repeat_of(entry.solved.puzzle, shown.puzzle) {
-    fail RepeatsExample {}
+  if @catalog.find_repeat(entry.solved.puzzle) is some(position) {
+    first_entry = if @example is none { 0 } else { 1 }
+    if position < first_entry { fail Repeat.of_example }
+    fail Repeat.of_entry(position - first_entry)
   }
 
-  if @catalog.find_repeat(entry.solved.puzzle) is some(earlier) { fail Repeat { earlier } }
   @catalog.add(entry.solved.puzzle)
   @entries.push(entry)
 }

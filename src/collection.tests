@@ -48,12 +48,19 @@ test "0 comes after the largest seed" {
     == ["Puzzle 1: 10 pads, easy, seed 18446744073709551615", "Puzzle 2: 10 pads, easy, seed 0"]
 }
 
-test "a repeat isn't added" {
-  var collection = Collection()
+test "a repeat isn't added, and the entry that it repeats is named, with or without an example" {
+  var collection = Collection(each(none, some(example.solved())))
   collection.add(own("a", "1 o"))
   collection.add(own("b", "1 o o\n. . o"))
-  expect collection.add(own("c", "o o\n. .\n. o\n. 1")) fails Repeat { earlier: 1 }
+  expect collection.add(own("c", "o o\n. .\n. o\n. 1")) fails Repeat.of_entry(1)
+  expect collection.add(own("d", "o\n1")) fails Repeat.of_entry(0)
   expect collection.entries.size == 2
+}
+
+test "a repeat of the example isn't added" {
+  var collection = Collection(samples.solved_text("1 o o\n. . o"))
+  expect collection.add(own("c", "o o\n. .\n. o\n. 1")) fails Repeat.of_example
+  expect collection.entries.is_empty()
 }
 
 test "it gives up if make keeps giving up, as it does with no effort" {

@@ -22,13 +22,6 @@ pub spec fn repeats(one: Puzzle, other: Puzzle) -> Bool {
   any turn: Turn { outline(one, turn) == outline(other, :unturned) }
 }
 
-pub fn is_repeat_of(one: Puzzle, other: Puzzle) -> Bool {
-  claim result == repeats(one, other)
-
-  unturned = outline(other, :unturned)
-  Turn.all.any(turn => outline(one, turn) == unturned)
-}
-
 pub fn outline(puzzle: Puzzle, turn: Turn) -> Outline {
   cells = puzzle.pond.cells.map(cell => turned(cell, turn))
   columns = Set.of(cells.map(cell => cell.x))

@@ -6,9 +6,7 @@ import ./samples
 fn is_found(puzzle: Puzzle, earlier: Puzzle) -> Bool {
   var catalog = Catalog()
   catalog.add(earlier)
-  found = catalog.find_repeat(puzzle) == 0
-  expect is_repeat_of(puzzle, earlier) == found
-  found
+  catalog.find_repeat(puzzle) == 0
 }
 
 fn is_repeat(text: Str, earlier: Str) -> Bool {

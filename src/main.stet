@@ -4,7 +4,7 @@ import io
 import system
 import ./builder { Plan }
 import ./clues { Trimmed }
-import ./collection { Collection, Entry, OutOfSeeds, Repeat, RepeatsExample }
+import ./collection { Collection, Entry, OutOfSeeds }
 import ./contest
 import ./drawing
 import ./example
