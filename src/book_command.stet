@@ -18,7 +18,9 @@ fn Failure.in_file(self, name: Str) -> Failure {
   }
 }
 
-fn read_own_puzzles(files: [cli.FileOrDash], shown: Solved?, options: Options) -> Collection {
+fn add_own_puzzles(edit puzzles: Collection, files: [cli.FileOrDash], options: Options) {
+  require puzzles.entries.is_empty()  // So each entry has the position of its file.
+
   var entries = List<Entry>()
   for file in files {
     text = read_input(file, options)
@@ -33,9 +35,8 @@ fn read_own_puzzles(files: [cli.FileOrDash], shown: Solved?, options: Options) -
     entries.push(Entry { solved, source: :file(file.text()) })
   }
 
-  var own = Collection(shown)
   for at, entry in entries {
-    own.add(entry) catch repeat {
+    puzzles.add(entry) catch repeat {
       original: Text = match repeat {
         :of_entry(earlier) => files[earlier].text()
         :of_example => "the example, which would give its answer away"
@@ -44,8 +45,6 @@ fn read_own_puzzles(files: [cli.FileOrDash], shown: Solved?, options: Options) -
       fail Failure.no_puzzle("{files[at].text()} repeats {original}")
     }
   }
-
-  own
 }
 
 fn add_new_puzzles(edit puzzles: Collection, wishes: Book, seed: u64, effort: Int) {
@@ -61,9 +60,10 @@ fn add_new_puzzles(edit puzzles: Collection, wishes: Book, seed: u64, effort: In
   }
 }
 
-fn lay_out(entries: [Entry], shown: Solved?, wishes: Book) -> Pages {
+fn lay_out(puzzles: Collection, wishes: Book) -> Pages {
+  entries = puzzles.in_book_order()
   frame = Frame(wishes.paper, wishes.title?.text() else picture.program_name)
-  Pages(copy entries, frame, wishes.per_page, shown) catch TooLarge { at, kind } {
+  Pages(entries, frame, wishes.per_page, puzzles.example) catch TooLarge { at, kind } {
     name = if entries[at].source is :file(file) { file } else { entries[at].heading(at + 1) }
     least = if kind is :puzzle { 7 } else { 5 }
     fail Failure.bad_input(
@@ -103,19 +103,19 @@ fn save_book(folder: Path, book_pages: Pages) {
   }
 }
 
-fn print_puzzles(entries: [Entry], shown: Solved?) {
+fn print_puzzles(book_pages: Pages) {
   io.with_stdout(add => {
-    if shown is some(solved) {
+    if book_pages.shown_example() is some(solved) {
       add("{example.heading(solved)}\n{notation.order_text(solved.puzzle.pond, solved.order)}\n")
     }
 
-    for at, entry in entries {
+    for at, entry in book_pages.entries {
       if at > 0 { add("\n") }
       add("{entry.heading(at + 1)}\n{notation.puzzle_text(entry.solved.puzzle)}")
     }
   })
 
-  for at, entry in entries {
+  for at, entry in book_pages.entries {
     if entry.source is :made(_, _, doubtful) and doubtful > 0 {
       io.print_error("Puzzle {at + 1}: {doubt(doubtful)}")
     }
@@ -125,19 +125,14 @@ fn print_puzzles(entries: [Entry], shown: Solved?) {
 fn book(files: [cli.FileOrDash], wishes: Book, options: Options) {
   // A book that's refused or given up prints nothing and saves nothing.
   claim if fails Failure(_) { save_book never called and print_puzzles never called }
-  claim before print_puzzles(_, _) { save_book returned _ }
   claim never uses files except [read_input, io.list_names, save_book]
+
+  // What's printed, example and all, is the book that was saved.
+  claim before print_puzzles(printed) { save_book(_, printed) returned _ }
 
   // Page 1 has an example only if it's asked for, and that answers none of the book's puzzles.
   claim before save_book(_, saved) {
     (saved.shown_example() is not none) == wishes.example and not saved.gives_away_a_puzzle()
-  }
-
-  // It's the one that's printed.
-  claim before print_puzzles(_, printed) {
-    last lay_out returned saved
-      and save_book(_, saved) returned _
-      and saved.shown_example() == printed
   }
 
   if options.puzzle is not none or options.key is not none {
@@ -151,23 +146,22 @@ fn book(files: [cli.FileOrDash], wishes: Book, options: Options) {
   }
 
   refuse_unless_empty(wishes.out)
-  shown = if wishes.example { example.solved() } else { none }
-  var puzzles = read_own_puzzles(files, shown, options)
+  var puzzles = Collection(if wishes.example { example.solved() } else { none })
+  add_own_puzzles(edit puzzles, files, options)
 
   // Making puzzles can take minutes, so a file that's too large is refused first.
-  _ = lay_out(puzzles.entries, shown, wishes)
+  _ = lay_out(puzzles, wishes)
 
   seed = wishes.seed else fresh_seed()
   add_new_puzzles(edit puzzles, wishes, seed, options.effort)
-  entries = puzzles.in_book_order()
-  book_pages = lay_out(entries, shown, wishes)
+  book_pages = lay_out(puzzles, wishes)
 
   // The folder may have been filled in the meantime.
   refuse_unless_empty(wishes.out)
   save_book(wishes.out.path(), book_pages)
-  print_puzzles(entries, shown)
+  print_puzzles(book_pages)
   counts = [
-    entries.size.with_noun("puzzle", "puzzles"),
+    book_pages.entries.size.with_noun("puzzle", "puzzles"),
     book_pages.count().with_noun("page", "pages"),
   ]
   io.print_error("seed {seed}: {counts.join(", ")}")

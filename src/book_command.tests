@@ -186,10 +186,8 @@ test "a puzzle that may not need all its numbers is pointed out" with scenarios 
   scenarios.run(
     () => {
       solved = samples.solved_text("1 2\n4 o")
-      print_puzzles(
-        [0, 3].map(doubtful => Entry { solved, source: :made(:easy, 1, doubtful) }),
-        none,
-      )
+      entries = [0, 3].map(doubtful => Entry { solved, source: :made(:easy, 1, doubtful) })
+      print_puzzles(Pages(entries, Frame(:a4, "Frogs"), 4))
       0
     },
     autostart: false,

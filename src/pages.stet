@@ -19,7 +19,7 @@ pub type Pages {
   frame: Frame,
   per_page: Size,
   example: PlacedExample?,
-  entries: List<Entry>,
+  pub readonly entries: List<Entry>,
   puzzles: List<Scene>,
   keys: List<Scene>,
   puzzle_pages: List<Page>,
@@ -50,7 +50,7 @@ pub type Pages {
       ])
   }
 
-pub spec fn Pages.shown_example(self) -> Solved? { @example?.solved }
+pub fn Pages.shown_example(self) -> Solved? { @example?.solved }
 
 pub spec fn Pages.gives_away_a_puzzle(self) -> Bool {
   any entry in @entries { gives_away(@shown_example(), entry.solved.puzzle) }
