@@ -39,9 +39,16 @@ spec fn is_roomy(side: Int, other_side: Int, pads: Int) -> Bool {
 fn usual_area(pads: Int) -> Int { pads * 8 / 3 }
 fn usual_side(pads: Int) -> Int { (usual_area(pads) - 1).isqrt() + 1 }
 
+// Fills in the sizes that weren't asked for.
+pub fn Plan.new(level: Level, pads: Int? = none, width: Int? = none, height: Int? = none) -> Plan {
+  pad_count = pads else level.pads
+  (columns, rows) = pond_size(pad_count, width, height)
+  Plan { level, pads: pad_count, width: columns, height: rows }
+}
+
 // Chooses the sides that weren't given. A given side is only a limit, so a long one doesn't make
 // the other shorter than usual.
-pub fn pond_size(pads: Int, width: Int?, height: Int?) -> (Int, Int) {
+fn pond_size(pads: Int, width: Int?, height: Int?) -> (Int, Int) {
   require pads >= 1, (width else 1) >= 1, (height else 1) >= 1
   claim result.0 == (width else result.0) and result.1 == (height else result.1)
   claim if width is none { is_roomy(result.0, result.1, pads) }

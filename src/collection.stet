@@ -76,8 +76,7 @@ pub fn Collection.add(edit self, take entry: Entry) {
 
 // Returns what `make` prints when it's given no size.
 fn usual_puzzle(level: Level, seed: u64, effort: Int) -> Trimmed? {
-  (width, height) = builder.pond_size(level.pads, none, none)
-  builder.make(Plan { level, pads: level.pads, width, height }, seed, effort)
+  builder.make(Plan(level), seed, effort)
 }
 
 // Whether each of `count` seeds in a row gives no puzzle, or one that repeats the example or an

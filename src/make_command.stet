@@ -26,12 +26,12 @@ fn make(options: Make, effort: Int) -> Sheet {
     (if options.pads is some(pads) { pads >= 5 }) and options.width != 1 and options.height != 1
   }
 
-  pads: Int = options.pads else options.level.pads
-  (width, height) = builder.pond_size(pads, options.width, options.height)
+  plan = Plan(options.level, options.pads, options.width, options.height)
+  Plan { level, pads, width, height } = plan
   room = "a pond of {width} by {height}"
   if pads.ceil_div(width) > height { fail Failure.bad_input("{pads} pads don't fit in {room}") }
 
-  request = Request { level: options.level, pads, width: options.width, height: options.height }
+  request = Request { level, pads, width: options.width, height: options.height }
   if obstacle.find(request) is some(found) {
     reason = match found {
       :too_few_pads => "it takes {obstacle.fewest_pads_to_cross} pads for the frog to cross a sunken one. Try --level easy"
@@ -40,14 +40,13 @@ fn make(options: Make, effort: Int) -> Sheet {
       :full_pond => "{pads} pads fill {room}, and no route there crosses sunken pads often enough. Try an easier --level"
     }
 
-    fail Failure.no_puzzle("no such {options.level.name} puzzle exists: {reason}")
+    fail Failure.no_puzzle("no such {level.name} puzzle exists: {reason}")
   }
 
   seed = options.seed else fresh_seed()
-  made = builder.make(Plan { level: options.level, pads, width, height }, seed, effort)
-    else fail Failure.gave_up(
-      "found no {options.level.name} route of {pads.with_noun("pad", "pads")} in {room}. {advice(options.level, "size")}"
-    )
+  made = builder.make(plan, seed, effort) else fail Failure.gave_up(
+    "found no {level.name} route of {pads.with_noun("pad", "pads")} in {room}. {advice(level, "size")}"
+  )
 
-  present(made, "{options.level.name}, seed {seed}")
+  present(made, "{level.name}, seed {seed}")
 }
