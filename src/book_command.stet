@@ -62,7 +62,7 @@ fn add_new_puzzles(edit puzzles: Collection, wishes: Book, seed: u64, effort: In
 
 fn lay_out(puzzles: Collection, wishes: Book) -> Pages {
   entries = puzzles.in_book_order()
-  frame = Frame(wishes.paper, wishes.title?.text() else picture.program_name)
+  frame = Frame(wishes.paper, wishes.title?.text() else wording.program_name)
   Pages(entries, frame, wishes.per_page, puzzles.example) catch TooLarge { at, kind } {
     name = if entries[at].source is :file(file) { file } else { entries[at].heading(at + 1) }
     least = if kind is :puzzle { 7 } else { 5 }

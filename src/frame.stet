@@ -2,7 +2,8 @@
 import markup
 import ./layout { Area }
 import ./lettering { Font, Lettering, millimeters }
-import ./picture
+import ./scenery
+import ./wording
 
 pub table Paper | width: Int | height: Int {
   a4            | 210_000    | 297_000
@@ -68,7 +69,7 @@ pub fn Frame.new(paper: Paper, title: Str) -> Frame {
 pub fn Frame.below_rules(self) -> Area {
   claim @body.holds(result)
 
-  @body.below(picture.instructions.size * rule_height + 2 * spacing)
+  @body.below(wording.instructions.size * rule_height + 2 * spacing)
 }
 
 pub fn Frame.example_room(self) -> Area {
@@ -87,7 +88,7 @@ pub fn Frame.first_body(self, has_example: Bool) -> Area {
 
 pub fn Frame.rules(self) -> Html {
   var lines = List<Html>()
-  for at, rule in picture.instructions {
+  for at, rule in wording.instructions {
     room = Area { ..@body.below(at * rule_height), height: rule_height }
     lines.push(lettering.write(rule, rules_font, room))
   }
@@ -104,14 +105,14 @@ fn Frame.third_of_footer(self, which: Int) -> Area {
 // Says what one kind of arrow means, at one end of the footer.
 pub fn Frame.legend(self, is_crossing: Bool) -> Html {
   third = @third_of_footer(if is_crossing { 2 } else { 0 })
-  words = lettering.fit(picture.arrow_meaning(is_crossing), footer_font, Area {
+  words = lettering.fit(wording.arrow_meaning(is_crossing), footer_font, Area {
     ..third,
     width: third.width - 9_000,
   })
 
   x = millimeters(third.left)
   y = millimeters(third.top + footer_height / 2)
-  arrow = picture.arrow("M0,0 h40", is_crossing)
+  arrow = scenery.arrow("M0,0 h40", is_crossing)
   label = words.draw(Area { ..third, left: third.left + 9_000, width: words.width() })
   "<g transform='translate({x} {y}) scale(0.15)'>{arrow}</g>\n{label}"
 }
@@ -124,7 +125,7 @@ pub fn Frame.page_svg(self, number: Int, content: Html) -> Text {
   svg: Html = """
     <svg xmlns="http://www.w3.org/2000/svg" width="{width}mm" height="{height}mm" viewBox="0 0 {width} {height}" font-family="Georgia, 'DejaVu Serif', serif" fill="#1d3b2a" text-rendering="geometricPrecision">
     <title>{@title}</title>
-    {picture.artwork}
+    {scenery.artwork}
     <rect width="{width}" height="{height}" fill="#fff"/>
     {@lettered_title.draw(@header)}{content}{page_number}</svg>
 

@@ -18,6 +18,7 @@ import ./pages { Pages }
 import ./picture
 import ./solving { Unsolved }
 import ./verdict { Solved }
+import ./wording
 
 part options, files, make_command, fit_command, solve_command, book_command
 

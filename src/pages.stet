@@ -5,7 +5,7 @@ import ./example
 import ./frame { Frame }
 import ./layout { Area, Extent, Kind, Page, are_arranged, are_in_turn }
 import ./lettering { Font, millimeters }
-import ./picture { Scene }
+import ./scenery { Scene }
 import ./verdict { Solved }
 
 const keys_per_page = 6
@@ -26,8 +26,8 @@ pub type Pages {
   key_pages: List<Page>,
 }
   // Each puzzle and each key is on the pages once, in order.
-  claim @puzzles == @entries.map(entry => picture.compact_puzzle_scene(entry.solved.puzzle))
-  claim @keys == @entries.map(entry => picture.key_scene(entry.solved))
+  claim @puzzles == @entries.map(entry => scenery.compact_puzzle_scene(entry.solved.puzzle))
+  claim @keys == @entries.map(entry => scenery.key_scene(entry.solved))
   claim are_in_turn(@puzzle_pages, @entries.size) and are_in_turn(@key_pages, @entries.size)
 
   // They have room in the body of their page, which takes as many as it can.
@@ -44,7 +44,7 @@ pub type Pages {
 
   // The example is drawn as a key, and has a room of its own.
   claim if @example is some(placed) {
-    placed.key == picture.key_scene(placed.solved)
+    placed.key == scenery.key_scene(placed.solved)
       and are_arranged([placed.key.extent()], :key, @frame.example_room(), placed.scale, [
         placed.slot,
       ])
@@ -59,7 +59,7 @@ pub spec fn Pages.gives_away_a_puzzle(self) -> Bool {
 fn extents(scenes: [Scene]) -> List<Extent> { scenes.map(scene => scene.extent()) }
 
 fn place_example(take solved: Solved, room: Area) -> PlacedExample {
-  key = picture.key_scene(solved)
+  key = scenery.key_scene(solved)
   found = layout.arrange([key.extent()], :key, room) else panic("the example fits its room")
   PlacedExample { solved, key, scale: found.scale, slot: found.slots[0] }
 }
@@ -80,9 +80,9 @@ pub fn Pages.new(
 
   placed = shown.map(solved => place_example(solved, frame.example_room()))
   first_body = frame.first_body(placed is not none)
-  puzzles = entries.map(entry => picture.compact_puzzle_scene(entry.solved.puzzle))
+  puzzles = entries.map(entry => scenery.compact_puzzle_scene(entry.solved.puzzle))
   puzzle_pages = layout.paginate(extents(puzzles), :puzzle, first_body, frame.body, per_page)
-  keys = entries.map(entry => picture.key_scene(entry.solved))
+  keys = entries.map(entry => scenery.key_scene(entry.solved))
   key_pages = layout.paginate(extents(keys), :key, frame.body, frame.body, keys_per_page)
   Pages { frame, per_page, example: placed, entries, puzzles, keys, puzzle_pages, key_pages }
 }

@@ -2,6 +2,7 @@ import random
 import ./key_reader
 import ./model
 import ./notation
+import ./pond { Cell, Pond }
 import ./puzzle { Clue }
 import ./reader
 import ./samples
@@ -120,11 +121,4 @@ test "nor when the frog spirals outward, and every crossing passes the middle" {
   expect_key_shows(
     if each(false, true) { route.map(cell => Cell { x: cell.y, y: cell.x }) } else { route }
   )
-}
-
-test "a pond can be drawn by itself, and its extent takes in the water's outline" {
-  puzzle = notation.parse_puzzle("o . 1\no . 2")
-  scene = compact_puzzle_scene(puzzle)
-  expect reader.view_of_picture(scene.draw().text()) == reader.view_of_text("o . 1\no . 2")
-  expect scene.extent() == Extent { width: 2 * 84 + 83, height: 84 + 83 }
 }

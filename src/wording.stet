@@ -1,0 +1,14 @@
+// The words that sheets and books have in common.
+
+pub const program_name = "The Frog Never Turns Back"
+
+pub const instructions: List<Text> = [
+  "Number the pads in the order that the frog visits them, each exactly once.",
+  "It jumps along a row or column to the next pad that's still afloat.",
+  "A pad sinks behind it, so later jumps can cross the gap.",
+  "It may go straight on or turn, but it never turns back.",
+]
+
+pub fn arrow_meaning(is_crossing: Bool) -> Str {
+  if is_crossing { "a jump across pads that have sunk" } else { "a jump" }
+}
