@@ -5,6 +5,7 @@ import ./level { Level }
 import ./likeness { Catalog, repeats }
 import ./puzzle { Puzzle }
 import ./verdict { Solved }
+import ./wording
 
 pub const most_skips = 200
 
@@ -15,11 +16,12 @@ pub type Source = file(name: Text) | made(level: Level, seed: u64, doubtful: Siz
 pub data Entry { solved: Solved, source: Source } where not solved.puzzle.shows_its_answer()
 
 pub fn Entry.heading(self, number: Int) -> Text {
-  start = "Puzzle {number}: {@solved.order.size.with_noun("pad", "pads")}"
-  match @source {
-    :file(_) => start
-    :made(level, seed, _) => "{start}, {level.name}, seed {seed}"
+  description = match @source {
+    :file(_) => wording.pad_count(@solved)
+    :made(level, seed, _) => wording.caption(@solved, level, seed)
   }
+
+  "Puzzle {number}: {description}"
 }
 
 // What a new puzzle repeats.

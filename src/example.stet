@@ -1,6 +1,7 @@
 // The puzzle that a book can show already solved.
 import ./notation
 import ./verdict { Budget, Solved }
+import ./wording
 
 // This is what `make --level medium --seed 40` prints. It's small, and has three jumps across
 // sunken pads.
@@ -18,4 +19,4 @@ pub fn solved() -> Solved {
   found
 }
 
-pub fn heading(shown: Solved) -> Text { "Example: {shown.order.size.with_noun("pad", "pads")}" }
+pub fn heading(shown: Solved) -> Text { "Example: {wording.pad_count(shown)}" }

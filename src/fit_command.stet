@@ -14,7 +14,7 @@ fn fit(text: Str, options: Fit, effort: Int) -> Sheet {
   level = options.level
   seed = options.seed else fresh_seed()
   match fitter.fit(shape, level, seed, effort) {
-    :fitted(made) => present(made, "{level.name}, seed {seed}")
+    :fitted(made) => present(made, level, seed)
     :in_pieces => fail Failure.no_puzzle("the drawing is in pieces that share no row or column")
     :no_route if shape.start is not none =>
       fail Failure.no_puzzle("no route from S visits every pad")

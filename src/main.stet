@@ -37,20 +37,20 @@ fn advice(level: Level, what_to_change: Str) -> Text {
 }
 
 // Only the puzzle goes to standard output, so that `solve` can read it back.
-fn present(made: Trimmed, caption: Str) -> Sheet {
+fn present(made: Trimmed, level: Level, seed: u64) -> Sheet {
   solved = made.solved
   io.write_stdout(notation.puzzle_text(solved.puzzle))
   facts = [
-    solved.order.size.with_noun("pad", "pads"),
+    wording.pad_count(solved),
     solved.puzzle.clues.size.with_noun("number revealed", "numbers revealed"),
     contest.forks(solved).with_noun("fork", "forks"),
     solved.crossings().with_noun("jump across sunken pads", "jumps across sunken pads"),
   ]
 
-  io.print_error("{caption}: {facts.join(", ")}")
+  io.print_error("{wording.recipe(level, seed)}: {facts.join(", ")}")
   if made.doubtful.size > 0 { io.print_error(doubt(made.doubtful.size)) }
 
-  Sheet { solved, caption: "{solved.order.size.with_noun("pad", "pads")}, {caption}" }
+  Sheet { solved, caption: wording.caption(solved, level, seed) }
 }
 
 fn doubt(count: Int) -> Text {

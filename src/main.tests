@@ -41,10 +41,12 @@ test "the summary counts the doubtful numbers, and warns only if there are some"
   scenarios.run(
     () => {
       var budget = Budget(jumps)
-      _ = present(clues.trim(samples.solved_text("1 2\n4 3"), edit budget), "square")
+      _ = present(clues.trim(samples.solved_text("1 2\n4 3"), edit budget), :easy, 7)
       0
     },
     autostart: false,
-    () => { expect run_command("").stderr == "square: 4 pads, {warning}" },
+    () => {
+      expect run_command("").stderr == "easy, seed 7: 4 pads, {warning}"
+    },
   )
 }

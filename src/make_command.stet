@@ -48,5 +48,5 @@ fn make(options: Make, effort: Int) -> Sheet {
     "found no {level.name} route of {pads.with_noun("pad", "pads")} in {room}. {advice(level, "size")}"
   )
 
-  present(made, "{level.name}, seed {seed}")
+  present(made, level, seed)
 }

@@ -30,5 +30,5 @@ fn solve(text: Str, effort: Int) -> Sheet {
   }
 
   io.write_stdout(notation.order_text(solved.puzzle.pond, solved.order))
-  Sheet { solved, caption: solved.order.size.with_noun("pad", "pads") }
+  Sheet { solved, caption: wording.pad_count(solved) }
 }

@@ -1,4 +1,6 @@
 // The words that sheets and books have in common.
+import ./level { Level }
+import ./verdict { Solved }
 
 pub const program_name = "The Frog Never Turns Back"
 
@@ -11,4 +13,14 @@ pub const instructions: List<Text> = [
 
 pub fn arrow_meaning(is_crossing: Bool) -> Str {
   if is_crossing { "a jump across pads that have sunk" } else { "a jump" }
+}
+
+pub fn pad_count(solved: Solved) -> Text { solved.order.size.with_noun("pad", "pads") }
+
+// Says how to get a puzzle again, as in "medium, seed 7".
+pub fn recipe(level: Level, seed: u64) -> Text { "{level.name}, seed {seed}" }
+
+// Describes a puzzle that the program made, as in "16 pads, medium, seed 7".
+pub fn caption(solved: Solved, level: Level, seed: u64) -> Text {
+  "{pad_count(solved)}, {recipe(level, seed)}"
 }
