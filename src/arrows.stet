@@ -1,4 +1,4 @@
-// Lays out the key's arrows, in pixels. A crossing swings out into a lane between the rows or the
+// Plots the key's arrows, in pixels. A crossing swings out into a lane between the rows or the
 // columns, so that it can't be taken for a visit to the pads that it passes.
 import ./pond { Cell, Heading }
 import ./rules
@@ -17,7 +17,8 @@ data Point { x: Int, y: Int }
 // is 0 for a straight jump, and positive to the frog's right.
 pub data Arrow { from: Point, to: Point, heading: Heading, lane: Int }
 
-pub data Layout { cell_size: Int, arrows: List<Arrow> }
+// `cell_size` is the distance between the middles of neighboring cells.
+pub data Plot { cell_size: Int, arrows: List<Arrow> }
 
 // Whether there's an arrow for each jump, from its pad to the next. The crossings, and only those,
 // swing out to a lane, which is well clear of the pads on either side.
@@ -69,14 +70,14 @@ spec fn spans_meet(a: Int, b: Int, c: Int, d: Int) -> Bool {
 }
 
 // Any number of crossings can pass one spot, so the pads move apart until each has its own lane.
-pub fn lay_out(solved: Solved) -> Layout {
+pub fn plot_jumps(solved: Solved) -> Plot {
   claim result.arrows.size == solved.order.size - 1
   claim shows_jumps(solved, result.cell_size, result.arrows)
   claim are_all_in_view(result.arrows)
 
   var cell_size = usual_cell_size
   loop {
-    if arrows_at(solved, cell_size) is some(arrows) { return Layout { cell_size, arrows } }
+    if arrows_at(solved, cell_size) is some(arrows) { return Plot { cell_size, arrows } }
     cell_size += cell_size / usual_cell_size * lane_gap
   }
 }

@@ -60,7 +60,7 @@ fn add_new_puzzles(edit puzzles: Collection, wishes: Book, seed: u64, effort: In
   }
 }
 
-fn lay_out(puzzles: Collection, wishes: Book) -> Pages {
+fn compose_pages(puzzles: Collection, wishes: Book) -> Pages {
   entries = puzzles.in_book_order()
   frame = Frame(wishes.paper, wishes.title?.text() else wording.program_name)
   Pages(entries, frame, wishes.per_page, puzzles.example) catch TooLarge { at, kind } {
@@ -150,11 +150,11 @@ fn book(files: [cli.FileOrDash], wishes: Book, options: Options) {
   add_own_puzzles(edit puzzles, files, options)
 
   // Making puzzles can take minutes, so a file that's too large is refused first.
-  _ = lay_out(puzzles, wishes)
+  _ = compose_pages(puzzles, wishes)
 
   seed = wishes.seed else fresh_seed()
   add_new_puzzles(edit puzzles, wishes, seed, options.effort)
-  book_pages = lay_out(puzzles, wishes)
+  book_pages = compose_pages(puzzles, wishes)
 
   // The folder may have been filled in the meantime.
   refuse_unless_empty(wishes.out)

@@ -36,15 +36,15 @@ fn inset_for_lanes(cell_size: Int) -> Int { cell_size - clearance + shore }
 
 pub fn key_scene(solved: Solved) -> Scene {
   pond = solved.puzzle.pond
-  laid_out = arrows.lay_out(solved)
-  var content = pads(pond, laid_out.cell_size, pond.numbers_of(solved.order))
+  plot = arrows.plot_jumps(solved)
+  var content = pads(pond, plot.cell_size, pond.numbers_of(solved.order))
 
   // The crossings go underneath, so that they don't cut through the other arrows' heads.
-  for jump in laid_out.arrows.sorted_by(each => each.lane == 0) {
+  for jump in plot.arrows.sorted_by(each => each.lane == 0) {
     content.add(arrow(jump.path(), jump.lane != 0))
   }
 
-  Scene { pond, cell_size: laid_out.cell_size, inset: inset_for_lanes(laid_out.cell_size), content }
+  Scene { pond, cell_size: plot.cell_size, inset: inset_for_lanes(plot.cell_size), content }
 }
 
 // Crossings are dashed as well as orange, so that they stand out in black and white.
