@@ -65,9 +65,8 @@ fn compose_pages(puzzles: Collection, wishes: Book) -> Pages {
   frame = Frame(wishes.paper, wishes.title?.text() else wording.program_name)
   Pages(entries, frame, wishes.per_page, puzzles.example) catch TooLarge { at, kind } {
     name = if entries[at].source is :file(file) { file } else { entries[at].heading(at + 1) }
-    least = if kind is :puzzle { 7 } else { 5 }
     fail Failure.bad_input(
-      "{name}: the {kind.name} doesn't fit on a page with pads {least} mm across"
+      "{name}: the {kind.name} doesn't fit on a page with pads {kind.smallest_pad_mm} mm across"
     )
   }
 }

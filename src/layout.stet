@@ -24,11 +24,16 @@ spec fn Area.precedes(self, other: Area) -> Bool {
   @bottom() < other.top or (@top == other.top and @right() < other.left)
 }
 
-// A pad is 52 pixels across, so these scales make a puzzle's 7 to 20 mm, and a key's 5 to 10 mm.
-pub table Kind | least_scale: Size | most_scale: Size | label_height: Size {
-  puzzle       | 135               | 384              | 11_000
-  key          | 97                | 192              | 5_000
+pub table Kind | smallest_pad_mm: Size | largest_pad_mm: Size | label_height: Size {
+  puzzle       | 7                     | 20                   | 11_000
+  key          | 5                     | 10                   | 5_000
 }
+
+// This is how artwork.html draws it.
+const pad_pixels = 52
+
+fn Kind.least_scale(self) -> Size { (@smallest_pad_mm * 1_000).ceil_div(pad_pixels) }
+fn Kind.most_scale(self) -> Size { @largest_pad_mm * 1_000 / pad_pixels }
 
 // Each slot has a label at its top, and a pond below that.
 pub data Arrangement { scale: Size, slots: List<Area> }
@@ -115,7 +120,7 @@ fn place(cards: [Extent], area: Area, row_gap: Int) -> List<Area>? {
 
 // Whether the ponds can share this area, with their pads at the least size.
 pub spec fn can_share(ponds: [Extent], kind: Kind, area: Area) -> Bool {
-  fit_in_rows(ponds.map(pond => card(pond, kind, kind.least_scale)), area.width, area.height, gap)
+  fit_in_rows(ponds.map(pond => card(pond, kind, kind.least_scale())), area.width, area.height, gap)
 }
 
 // Whether each pond has room to be drawn whole below its label, with pads that are large enough.
@@ -141,8 +146,8 @@ pub fn arrange(ponds: [Extent], kind: Kind, area: Area) -> Arrangement? {
   claim if result is some(found) { are_arranged(ponds, kind, area, found.scale, found.slots) }
   claim if result is none { not can_share(ponds, kind, area) }
 
-  for scale in reverse kind.least_scale..kind.most_scale + 1 {
-    invariant scale > kind.least_scale or not can_share(ponds, kind, area)
+  for scale in reverse kind.least_scale()..kind.most_scale() + 1 {
+    invariant scale > kind.least_scale() or not can_share(ponds, kind, area)
 
     cards = ponds.map(pond => card(pond, kind, scale))
     slots = place(cards, area, gap) else continue
@@ -171,7 +176,7 @@ fn fill_page(ponds: [Extent], first: Size, kind: Kind, area: Area, most: Size) -
     return Page { first, scale: found.scale, slots: found.slots }
   }
 
-  Page { first, scale: kind.least_scale, slots: [] }
+  Page { first, scale: kind.least_scale(), slots: [] }
 }
 
 // The pond at this position can't reach its size even alone on a page.

@@ -38,6 +38,10 @@ test "the pads are as large as fit, up to a limit" {
   expect arrange([square(83)], :puzzle, area)?.scale == 384
 }
 
+test "a pad's limits in millimeters are rounded inward to a scale" {
+  expect Kind.all.map(kind => (kind.least_scale(), kind.most_scale())) == [(135, 384), (97, 192)]
+}
+
 type Pixels = Int where 83 <= it <= 1000
 
 // Each bit of `breaks` says whether a new row begins after that pond.
