@@ -1,6 +1,8 @@
 // Where the lily pads lie, and where a jump from one of them lands.
 import ./rules
 
+part pond_proofs
+
 // x counts columns from the left, and y counts rows from the top.
 pub data Cell { x: Int, y: Int }
 
@@ -55,11 +57,10 @@ pub spec fn is_slid_from(cells: [Cell], corner: Cell, moved: [Cell]) -> Bool {
   }
 }
 
-pub type Pond {
-  pub readonly cells: List<Cell>,
-  // The nearest pad in each heading while all are afloat, so that a jump needn't look at water.
-  neighbors: List<[Pad?; 4]>,
-}
+// The nearest pad in each heading while all are afloat, so that a jump needn't look at water.
+type Neighbors = [Pad?; 4]
+
+pub type Pond { pub readonly cells: List<Cell>, neighbors: List<Neighbors> }
   claim are_apart(@cells)
   claim @neighbors.size == @cells.size and every pad in 0..@cells.size {
     every heading: Heading {
@@ -67,33 +68,11 @@ pub type Pond {
     }
   }
 
-pub spec fn are_apart(cells: [Cell]) -> Bool {
-  every i in 0..cells.size {
-    every j in 0..i { cells[i] != cells[j] }
-  }
-}
-
-// Whether `found` is the first pad in that heading, or is none because there isn't one.
-spec fn is_nearest(cells: [Cell], from: Cell, heading: Heading, found: Pad?) -> Bool {
-  (if found is some(pad) { pad < cells.size and from.heading_to(cells[pad]) == heading })
-    and every other in 0..cells.size {
-      if from.heading_to(cells[other]) == heading { is_reached_by(cells, heading, found, other) }
-    }
-}
-
-// Whether a jump in this heading finds a pad no later than it comes to `other`.
-pub spec fn is_reached_by(cells: [Cell], heading: Heading, found: Pad?, other: Int) -> Bool {
-  found is some(pad)
-    and pad < cells.size
-    and 0 <= other < cells.size
-    and (pad == other or cells[pad].heading_to(cells[other]) == heading)
-}
-
 // No two of the cells may be the same.
 pub fn Pond.new(take cells: List<Cell>) -> Pond {
   claim result.cells == old cells
 
-  var neighbors = List<[Pad?; 4]>.filled(cells.size, [none, none, none, none])
+  var neighbors = List<Neighbors>.filled(cells.size, [none, none, none, none])
   link(cells, :right, edit neighbors)
   link(cells, :down, edit neighbors)
   Pond { cells, neighbors }
@@ -105,46 +84,17 @@ fn Cell.place(self, forward: Heading) -> (Int, Int) {
 }
 
 // Fills in the neighbors along the rows or the columns. Sorting puts them side by side.
-fn link(cells: [Cell], forward: Heading, edit neighbors: List<[Pad?; 4]>) {
-  proved require forward is :right | :down, neighbors.size == cells.size
-  proved require every row in neighbors {
-    row[Int(forward)] is none and row[Int(forward.opposite())] is none
-  }
-
-  claim are_apart(cells) and neighbors.size == cells.size
-  claim every pad in 0..cells.size {
-    every heading: Heading {
-      if heading == forward or heading == forward.opposite() {
-        is_nearest(cells, cells[pad], heading, neighbors[pad][Int(heading)])
-      } else {
-        neighbors[pad][Int(heading)] == (old neighbors)[pad][Int(heading)]
-      }
-    }
-  }
+fn link(cells: [Cell], forward: Heading, edit neighbors: List<Neighbors>) {
+  proved require neighbors.size == cells.size, is_ready_to_link(forward, neighbors)
+  claim are_apart(cells) and is_linked(cells, forward, neighbors)
+  claim keeps_other_links(forward, old neighbors, neighbors)
 
   var pads = List<Pad>.filled_by(cells.size, pad => pad)
   pads.sort_by(pad => cells[pad].place(forward))
   prove is_lined_up(cells, forward, pads)
   for at in 1..pads.size {
-    // So far, each pad is linked to those beside it in the list, if they share its line.
-    invariant every i in 0..pads.size {
-      neighbors[pads[i]][Int(forward)]
-          == (if i + 1 < at { in_line(cells, pads[i], forward, pads[i + 1]) } else { none })
-        and neighbors[pads[i]][Int(forward.opposite())]
-          == (if 0 < i < at {
-            in_line(cells, pads[i], forward.opposite(), pads[i - 1])
-          } else {
-            none
-          })
-    }
-
-    invariant every pad in 0..cells.size {
-      every heading: Heading {
-        heading == forward
-          or heading == forward.opposite()
-          or neighbors[pad][Int(heading)] == (old neighbors)[pad][Int(heading)]
-      }
-    }
+    invariant is_linked_up_to(at, pads, cells, forward, neighbors)
+    invariant keeps_other_links(forward, old neighbors, neighbors)
 
     (pad, next) = (pads[at - 1], pads[at])
     if cells[pad] == cells[next] { panic("no two pads share a cell") }
@@ -154,39 +104,7 @@ fn link(cells: [Cell], forward: Heading, edit neighbors: List<[Pad?; 4]>) {
     }
   }
 
-  prove every i in 0..pads.size {
-    is_nearest(cells, cells[pads[i]], forward, neighbors[pads[i]][Int(forward)])
-  }
-
-  prove every i in 0..pads.size {
-    is_nearest(
-      cells,
-      cells[pads[i]],
-      forward.opposite(),
-      neighbors[pads[i]][Int(forward.opposite())],
-    )
-  }
-}
-
-// Whether each pad is listed once, in order along the rows or the columns.
-spec fn is_lined_up(cells: [Cell], forward: Heading, pads: [Pad]) -> Bool {
-  pads.size == cells.size
-    and (every pad in pads { pad < cells.size })
-    and (every pad in 0..cells.size { pads.has(pad) })
-    and every i in 0..pads.size {
-      every j in 0..i {
-        pads[j] != pads[i] and cells[pads[j]].place(forward) <= cells[pads[i]].place(forward)
-      }
-    }
-}
-
-// Returns `to` if it lies in that heading.
-spec fn in_line(cells: [Cell], from: Pad, heading: Heading, to: Pad) -> Pad? {
-  if from < cells.size and to < cells.size and cells[from].heading_to(cells[to]) == heading {
-    to
-  } else {
-    none
-  }
+  proof links_are_to_nearest(pads, cells, forward, neighbors)
 }
 
 pub fn Pond.pad_count(self) -> Size { @cells.size }
@@ -203,36 +121,18 @@ pub fn Pond.landing(self, afloat: [Bool], from: Pad, heading: Heading) -> Pad? {
     found < @cells.size and afloat[found] and @cells[from].heading_to(@cells[found]) == heading
   }
 
-  claim every other in 0..@cells.size {
-    if afloat[other] and @cells[from].heading_to(@cells[other]) == heading {
-      is_reached_by(@cells, heading, result, other)
-    }
-  }
+  claim skips_none_afloat(@cells, afloat, from, heading, result)
 
   var pad = try @neighbors[from][Int(heading)]
   while not afloat[pad] {
     decreases room_ahead(@cells[pad], heading)
     invariant pad < @cells.size and @cells[from].heading_to(@cells[pad]) == heading
-    invariant every other in 0..@cells.size {
-      if afloat[other] and @cells[from].heading_to(@cells[other]) == heading {
-        is_reached_by(@cells, heading, pad, other)
-      }
-    }
+    invariant skips_none_afloat(@cells, afloat, from, heading, pad)
 
     pad = try @neighbors[pad][Int(heading)]
   }
 
   pad
-}
-
-// How far it is to the edge of what an Int can hold.
-spec fn room_ahead(cell: Cell, heading: Heading) -> Int {
-  match heading {
-    :up => cell.y - Int.min_value()
-    :right => Int.max_value() - cell.x
-    :down => Int.max_value() - cell.y
-    :left => cell.x - Int.min_value()
-  }
 }
 
 // Whether any pad lies between these two. If so, the frog can only jump once it has sunk.
