@@ -141,6 +141,8 @@ fn pin_down(pond: Pond, order: [Pad], edit rng: Rng, edit budget: Budget) -> Tri
 
   var all_numbers = List.filled_by(order.size - 1, at => Clue { step: at + 1, pad: order[at + 1] })
   rng.shuffle(edit all_numbers)
+
+  // allow(slow-guard): it looks once at each number, and `trim` then runs a whole search for each
   revealed = Puzzle { pond, start: order[0], clues: all_numbers }
   :one(solved) = verdict.judge(revealed, edit budget) else {
     panic("a puzzle that shows its whole order has no other")
