@@ -57,7 +57,7 @@ test "a book lists its puzzles by level, under their headings" with scenarios {
   })
 }
 
-test "each is the puzzle that make prints for its seed and effort" with scenarios {
+test "each of a book's puzzles is the one that make prints for its seed and effort" with scenarios {
   (arguments, seeds, effort) =
     each(("--easy 3 --seed 245", "245 247 248", 1), ("--easy 1 -s 11", "11", 2))
   with_tool(() => {
@@ -95,7 +95,7 @@ test "two files that repeat each other are both named" with scenarios {
   })
 }
 
-test "a file fails as it does in solve, and is named" with scenarios {
+test "a book's file fails as it does in solve, and is named" with scenarios {
   with_tool(() => {
     expect_refused("--easy 1 --seed 1 two.txt", 1, "two.txt: more than one order works")
     expect_refused("a.txt x", 2, "\"x\": no such file or folder")
@@ -124,7 +124,7 @@ test "a file's uneven row comes before a repeated number above it or a joined ro
 
 const nothing_to_solve = "every pad has its number, so nothing is left to solve"
 
-test "an answer isn't taken as a puzzle" with scenarios {
+test "book doesn't take an answer as a puzzle" with scenarios {
   with_tool(() => {
     answer = " 3  2  1  .\n .  8  9 10\n 4  .  5  .\n .  7  6  .\n"
     write_file("answer.txt", answer)
@@ -133,7 +133,8 @@ test "an answer isn't taken as a puzzle" with scenarios {
   })
 }
 
-test "that's checked as soon as the file has solved, and before any repeats" with scenarios {
+test "book refuses an answer as soon as the file has solved, and before any repeats"
+    with scenarios {
   with_tool(() => {
     write_file("answer.txt", "1 2 3\n. . 4\n")
     write_file("wrong.txt", "1 3 2\n")
@@ -146,7 +147,7 @@ test "that's checked as soon as the file has solved, and before any repeats" wit
   })
 }
 
-test "one pad without a number is enough, and so is a single pad" with scenarios {
+test "book takes a file with only one unnumbered pad, or with a single pad" with scenarios {
   with_tool(() => {
     write_file("nearly.txt", "1 2 3\n. . o\n")
     write_file("one.txt", "1\n")
@@ -225,7 +226,7 @@ test "a Hebrew or Arabic title runs from right to left on every page" with scena
   })
 }
 
-test "the seed that's reported makes the same files again" with scenarios {
+test "the seed that book reports makes the same files again" with scenarios {
   with_tool(() => {
     first = run_book("--easy 1 --title -x-")
     seed = first.stderr.trim_prefix("seed ").cut(':').0
@@ -272,7 +273,7 @@ test "the tallest puzzle fits under a title with a family or Scotland's flag" wi
   })
 }
 
-test "an option that's out of range is refused" with scenarios {
+test "book refuses an option that's out of range" with scenarios {
   with_tool(() => {
     options = each(
       "--out b --per-page 3",

@@ -33,7 +33,7 @@ test "a route that can't fit is given up" {
   expect built(Plan { level: :easy, pads: 5, width: 2, height: 2 }, 0) is none
 }
 
-test "no row or column is empty" {
+test "a built route leaves no row or column empty" {
   puzzle =
     built(Plan { level: :hard, pads: 12, width: 50, height: 50 }, each(0..5)) else panic("none")
   for x in 0..puzzle.pond.width() { expect puzzle.pond.cells.any(cell => cell.x == x) }

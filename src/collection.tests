@@ -24,7 +24,7 @@ test "a seed is skipped if its puzzle repeats an earlier one" {
   expect model.repeats(skipped.solved.puzzle, collection.entries[0].solved.puzzle)
 }
 
-test "or one of the user's, which are numbered last" {
+test "a seed is skipped if its puzzle repeats one of the user's, which are numbered last" {
   var collection = Collection()
   collection.add(own("mine.txt", ". 1 . o o\no o . o .\n. 5 . . o\n. o . o ."))
   collection.add(own("lone.txt", "1"))
@@ -33,7 +33,7 @@ test "or one of the user's, which are numbered last" {
     == ["Puzzle 1: 10 pads, easy, seed 5", "Puzzle 2: 10 pads", "Puzzle 3: 1 pad"]
 }
 
-test "or the example, which isn't listed" {
+test "a seed is skipped if its puzzle repeats the example, which isn't an entry" {
   (shown, second_seed) = each((none, 40), (some(example.solved()), 41))
   var collection = Collection(shown)
   collection.add_level(:medium, 2, 39, 1)
@@ -41,7 +41,7 @@ test "or the example, which isn't listed" {
     == ["Puzzle 1: 16 pads, medium, seed 39", "Puzzle 2: 16 pads, medium, seed {second_seed}"]
 }
 
-test "0 comes after the largest seed" {
+test "a level goes on from the largest seed to seed 0" {
   var collection = Collection()
   collection.add_level(:easy, 2, u64.max_value(), 1)
   expect headings(collection)
@@ -63,7 +63,7 @@ test "a repeat of the example isn't added" {
   expect collection.entries.is_empty()
 }
 
-test "it gives up if make keeps giving up, as it does with no effort" {
+test "a level runs out of seeds if make keeps giving up, as it does with no effort" {
   var collection = Collection()
   expect collection.add_level(:hard, 1, 7, 0) fails OutOfSeeds { first_skipped: 7 }
 }

@@ -13,12 +13,12 @@ fn is_repeat(text: Str, earlier: Str) -> Bool {
   is_found(notation.parse_puzzle(text), notation.parse_puzzle(earlier))
 }
 
-test "turning, mirroring, empty lines and revealed numbers make no difference" {
+test "a puzzle is still a repeat if it's turned, mirrored, spread out or has other numbers" {
   text = each("1 o o\n. . o", "o o 1\no . .", "o o\n. .\n. o\n. 1", "1 . 2 o\n. . . 4")
   expect is_repeat(text, "1 o o\n. . o")
 }
 
-test "another start or another pad does" {
+test "a puzzle with another start or another pad isn't a repeat" {
   expect not is_repeat(each("o o o\n. . 1", "1 o o\n. o .", "1 o o\n. o o"), "1 o o\n. . o")
 }
 

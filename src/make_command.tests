@@ -57,7 +57,7 @@ test "make finds a puzzle in a pond where only some shapes have one" with scenar
   })
 }
 
-test "the seed that's reported makes the same puzzle again" with scenarios {
+test "the seed that make reports gives the same puzzle again" with scenarios {
   with_tool(() => {
     first = run_command("make -l easy")
     seed = first.stderr.trim_prefix("easy, seed ").cut(':').0

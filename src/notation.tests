@@ -32,7 +32,7 @@ test "an uneven row is reported before any mistake but an unknown word on or abo
   expect parse_puzzle("1 1\nx o") fails Mistake.repeated_number(1)
 }
 
-test "a repeated number is reported before one that's out of range, and that before no start" {
+test "a repeated number is reported first, then one out of range, and then a missing start" {
   expect parse_puzzle("9 3 2\n2 3 o") fails Mistake.repeated_number(2)
   expect parse_puzzle("9 8\no o") fails Mistake.number_out_of_range(9, 4)
 }
@@ -47,7 +47,7 @@ test "a row that ends inside a line is reported where an unknown word would be" 
   expect parse_puzzle("{end}1 1{end}o") fails Mistake.repeated_number(1)
 }
 
-test "a row of water has to be even too" {
+test "a row of water needs as many cells as any other row" {
   expect parse_puzzle(".\n1 o") fails Mistake.uneven_row(2, 2, 1)
   expect parse_puzzle("1 o\n. . .") fails Mistake.uneven_row(2, 3, 2)
 }
@@ -91,7 +91,7 @@ test "any number of revealed numbers are printed, and read back" (bits: u16, see
   expect_printed_in_full(pond.moved_to_corner(samples.shape(sketch, bits)), seed)
 }
 
-test "so are numbers of three digits" {
+test "revealed numbers of three digits are printed, and read back" {
   expect_printed_in_full(samples.full_rectangle(12, 10), u64(each(0..5)))
 }
 
@@ -121,6 +121,6 @@ test "whatever ends my rows, they're read as I typed them, or refused" {
   expect start.heading_to(beside) == :right and beside.heading_to(below) == :down
 }
 
-test "no text makes the reader panic" (text: Text) {
+test "no text makes parse_puzzle panic" (text: Text) {
   _ = parse_puzzle(text) catch Mistake(_) { return }
 }

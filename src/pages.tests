@@ -68,14 +68,14 @@ test "a puzzle that needs a whole page leaves page 1 to the rules" {
   expect counts([corner(16, 21)], 4) == [0, 1, 1]
 }
 
-test "a puzzle that's larger than that is refused" {
+test "a puzzle that needs more than a whole page is refused" {
   expect counts([corner(2, 2), each(corner(17, 1), corner(1, 23))], 4) fails TooLarge {
     at: 1,
     kind: :puzzle,
   }
 }
 
-test "so is a key whose lanes spread its pads too far" {
+test "a key is refused if its lanes spread its pads too far for a page" {
   // The frog weaves up and down twelve columns, further each time, so it keeps crossing the middle.
   var cells = List<Cell>()
   for turn in 0..10 {

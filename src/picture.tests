@@ -27,13 +27,13 @@ test "the puzzle shows any number of revealed numbers, and no others" (bits: u16
   expect reader.view_of_picture(puzzle_svg(puzzle, "")) == view
 }
 
-test "so it does with numbers of four digits" {
+test "the puzzle shows revealed numbers of four digits, and no others" {
   (puzzle, view) = samples.scrambled(samples.full_rectangle(35, 30), 1)
   expect view.any((_, shown) => (shown else 0) >= 1000)
   expect reader.view_of_picture(puzzle_svg(puzzle, "")) == view
 }
 
-test "the order in which pads are listed leaves no trace" (bits: u16) {
+test "the order in which pads are listed leaves no trace in the puzzle's picture" (bits: u16) {
   sketch = """
     #???
     ????
@@ -107,7 +107,8 @@ test "no arrow hides another or runs over a pad, however the frog wanders" (
   )
 }
 
-test "nor when the frog spirals outward, and every crossing passes the middle" {
+test "no arrow hides another or runs over a pad when every crossing passes the middle" {
+  // The frog spirals outward.
   var route = List<Cell>()
   for turn in 0..each(5, 6, 20) {
     route += [

@@ -42,7 +42,7 @@ test "solve and book say that no order works for a pond in pieces" with scenario
   })
 }
 
-test "a mistake in the text comes before that" with scenarios {
+test "solve reports a mistake in the text before it finds the pond in pieces" with scenarios {
   with_tool(() => {
     expect run_command("solve -", input: "1 .\n. 3") == refusal(2, "3 isn't a number from 1 to 2")
   })
@@ -88,7 +88,7 @@ test "a number that's repeated before a stray carriage return is reported first"
   })
 }
 
-test "both are harmless before a line's first cell, or after its last" with scenarios {
+test "a carriage return or a form feed is harmless at either end of a line" with scenarios {
   with_tool(() => {
     expect run_command("solve -", input: "\u{c}1\to o\r\r\n. . o\r")
       == CommandResult { stdout: "1 2 3\n. . 4\n" }
