@@ -18,10 +18,24 @@ claim every reason: Unsolved {
   if failure_for(reason) == failure_for(:no_order) { reason is :no_order }
 }
 
+// `solve` has words of its own for several orders, since it prints two of them.
+spec fn reports(failure: Failure, reason: Unsolved) -> Bool {
+  if reason is :several_orders(_, _, _) {
+    failure is :no_puzzle(_) and failure != failure_for(:no_order)
+  } else {
+    failure == failure_for(reason)
+  }
+}
+
 fn solve(text: Str, effort: Int) -> Sheet {
   // Rows that are uneven or run together get no answer, either printed or drawn.
   claim before io.write_stdout(_) { notation.has_sound_rows(text) }
   claim if succeeds { notation.has_sound_rows(text) }
+
+  // It reports the reason that it was given, so the claims about that reason reach the user.
+  claim if fails Failure(failure) {
+    any solving.solve_text(given, _) failed reason { given == text and reports(failure, reason) }
+  }
 
   solved = solving.solve_text(text, effort) catch reason {
     :several_orders(pond, first, second) = reason else fail failure_for(reason)
