@@ -59,7 +59,7 @@
 - `book` checks its options, then the folder, then that each file in turn solves and leaves
   something to solve, then that none repeats another or the example, and then that each fits a page.
   It reports the first fault, before it makes any puzzle.
-- A book's own files keep all their numbers, needed or not. One of them may be `-`.
+- A book's own files keep all their numbers, needed or not.
 - A page's puzzles or keys stand in rows, in reading order, and are never turned. They share one
   size of pad, the largest that fits, up to 20 mm in puzzles and 10 mm in keys. A page takes fewer
   only if no way of splitting them into rows fits, so page 1 has none if the first puzzle doesn't
@@ -69,7 +69,6 @@
 - The example is centered, with no puzzle beside it. Its pads are about 7 mm across in every book.
 - A long title wraps, which leaves less room for puzzles, and past four lines it shrinks. Any run of
   spaces, tabs or line breaks in it is one space. Its lines move apart for up to 30 accents on one
-  letter, but not for invisible characters. No emoji needs more height than 🐸, or is split across
-  lines. A heading shrinks or wraps to fit above its puzzle.
+  letter, but not for invisible characters. A heading shrinks or wraps to fit above its puzzle.
 - A title's first letter is the first character that Unicode calls a letter. Digits, accents and
   direction marks don't count, in any script.

@@ -1,4 +1,4 @@
-import server/scenarios { read_file, run_command }
+import server/scenarios { CommandResult, read_file, run_command }
 import ./model
 import ./pond { Pond }
 import ./puzzle { Puzzle }
@@ -12,6 +12,35 @@ test "make prints a sound puzzle, with the level's pads and crossings" with scen
     expect result.exit_code == 0 and result.stderr.starts_with("{level}, seed 7: {pads} pads, ")
     expect result.stdout.words().filter(word => word != ".").size == pads
     expect expect_sound(result.stdout) >= crossings
+  })
+}
+
+test "README.md's first puzzle and its answer come out as they're shown" with scenarios {
+  puzzle = """
+     .  .  o  o  .
+     .  .  o  o  o
+     .  o  .  o  o
+     .  .  .  o  .
+     .  .  1  .  o
+     o  o  o  o  o
+
+    """
+
+  with_tool(() => {
+    expect run_command("make --seed 7 --puzzle puzzle.svg --key key.svg") == CommandResult {
+      stdout: puzzle,
+      stderr: "medium, seed 7: 16 pads, 0 numbers revealed, 8 forks, 4 jumps across sunken pads\n",
+    }
+
+    expect run_command("solve -", input: puzzle).stdout == """
+       .  . 12 11  .
+       .  . 13 10 14
+       .  5  .  4  3
+       .  .  .  9  .
+       .  .  1  .  2
+      16  6  7  8 15
+
+      """
   })
 }
 
