@@ -34,6 +34,8 @@ pub fn is_in_one_piece(pond: Pond) -> Bool {
   reached[0] = true
   while waiting.pop() is some(pad) {
     invariant is_one_side(pond.cells, reached, waiting)
+
+    // A pad that has been reached is either waiting, or all of its jumps have been tried.
     invariant are_followed(pond, afloat, reached, waiting, none)
 
     for way, heading in Heading.all {

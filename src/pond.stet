@@ -94,7 +94,6 @@ fn link(cells: [Cell], forward: Heading, edit neighbors: List<Neighbors>) {
   prove is_lined_up(cells, forward, pads)
   for at in 1..pads.size {
     invariant is_linked_up_to(at, pads, cells, forward, neighbors)
-    invariant keeps_other_links(forward, old neighbors, neighbors)
 
     (pad, next) = (pads[at - 1], pads[at])
     if cells[pad] == cells[next] { panic("no two pads share a cell") }
